@@ -1,0 +1,154 @@
+// The warehouse floor: a heap of real bytes, and the crates that stand on it.
+import ./crate { Crate, cargo_byte }
+
+pub type Floor {
+  pub readonly bytes: List<u8>,
+  pub readonly crates: List<Crate>,  // These are in the order that they arrived.
+  pub readonly stock: Size,          // the bytes that crates cover now
+  pub readonly needed: Size,         // the end of the furthest crate that there has ever been
+  pub readonly arrivals: Size,
+  taken: List<Bool>,
+}
+  claim @taken.size == @bytes.size and @needed <= @bytes.size
+  claim every crate in @crates { crate.end <= @needed }
+  claim are_apart(@crates)
+  claim every crate in @crates { holds_cargo(@bytes, crate) }
+  claim every address in 0..@taken.size { @taken[address] == is_covered(@crates, address) }
+  claim @stock == @crates.sum(crate => crate.end - crate.at)
+
+pub type Refusal = off_the_floor | overlaps(Crate)
+
+pub fn Floor.new(size: Size) -> Floor {
+  claim result.bytes.size == size and result.crates.is_empty()
+  claim result.needed == 0 and result.arrivals == 0
+
+  Floor {
+    bytes: List.filled(size, u8(0)),
+    crates: [],
+    stock: 0,
+    needed: 0,
+    arrivals: 0,
+    taken: List.filled(size, false),
+  }
+}
+
+// Puts the next crate down, and writes its cargo into the floor.
+pub fn Floor.place(edit self, at: Int, size: Size) fails Refusal {
+  require size > 0
+  claim succeeds == (old self).has_room(at, size)
+  claim if fails { identical(self, old self) }
+  claim @bytes.size == old @bytes.size
+  claim if succeeds {
+    @crates == old @crates + [Crate { number: old @arrivals, at, end: at + size }]
+      and @stock == old @stock + size
+      and @needed == max(old @needed, at + size)
+      and @arrivals == old @arrivals + 1
+  }
+
+  if at < 0 or at > @bytes.size - size { fail Refusal.off_the_floor }
+  for address in at..at + size {
+    if @taken[address] {
+      fail Refusal.overlaps(@crate_at(address) else panic("a taken byte has a crate on it"))
+    }
+  }
+
+  // If a crate were in the way, the first byte that the two shared would be taken.
+  prove every other in @crates { other.end <= at or at + size <= other.at } by {
+    prove if at < other.end and other.at < at + size { is_covered(@crates, max(at, other.at)) }
+  }
+
+  crate = Crate { number: @arrivals, at, end: at + size }
+  pack(edit @bytes, crate)
+  mark_taken(edit @taken, crate)
+  @crates.push(crate)
+  @stock += size
+  @needed = max(@needed, crate.end)
+  @arrivals += 1
+}
+
+// Ships out the crates that don't stay, and inspects each at the door. As in a real heap, their
+// bytes are left behind until something overwrites them.
+pub fn Floor.keep_only(edit self, stays: fn(Crate) -> Bool) {
+  claim @crates == (old @crates).filter(stays)
+  claim @bytes == old @bytes and @needed == old @needed and @arrivals == old @arrivals
+  claim @stock <= old @stock
+
+  for crate in @crates {
+    if not stays(crate) and not is_intact(@bytes, crate) { panic("a crate was damaged") }
+  }
+
+  @crates.retain(stays)
+  @stock = @crates.sum(crate => crate.end - crate.at)
+  @taken[..@needed].fill(false)
+  for done, crate in @crates {
+    invariant every address in 0..@taken.size {
+      @taken[address] == is_covered(@crates[..done], address)
+    }
+
+    mark_taken(edit @taken, crate)
+  }
+}
+
+// This searches all the crates, so it's for messages and small pictures.
+pub fn Floor.crate_at(self, address: Int) -> Crate? {
+  @crates.first_where(crate => crate.covers(address))
+}
+
+fn pack(edit bytes: [u8], crate: Crate) {
+  require crate.end <= bytes.size
+  claim holds_cargo(bytes, crate)
+  claim every address in 0..bytes.size {
+    crate.covers(address) or bytes[address] == (old bytes)[address]
+  }
+
+  for address in crate.at..crate.end {
+    bytes[address] = cargo_byte(crate.number, address - crate.at)
+  }
+}
+
+fn is_intact(bytes: [u8], crate: Crate) -> Bool {
+  require crate.end <= bytes.size
+  claim result == holds_cargo(bytes, crate)
+
+  for address in crate.at..crate.end {
+    if bytes[address] != cargo_byte(crate.number, address - crate.at) { return false }
+  }
+
+  true
+}
+
+fn mark_taken(edit taken: [Bool], crate: Crate) {
+  require crate.end <= taken.size
+  claim every address in 0..taken.size {
+    taken[address] == (crate.covers(address) or (old taken)[address])
+  }
+
+  taken[crate.at..crate.end].fill(true)
+}
+
+// The claims are written in these terms.
+
+// Whether a crate of this size may be put down here.
+pub spec fn Floor.has_room(self, at: Int, size: Int) -> Bool {
+  0 <= at
+    and at + size <= @bytes.size
+    and every crate in @crates { crate.end <= at or at + size <= crate.at }
+}
+
+spec fn are_apart(crates: [Crate]) -> Bool {
+  every i in 0..crates.size {
+    every j in 0..i {
+      crates[i].end <= crates[j].at or crates[j].end <= crates[i].at
+    }
+  }
+}
+
+spec fn holds_cargo(bytes: [u8], crate: Crate) -> Bool {
+  crate.end <= bytes.size and every address in crate.at..crate.end {
+    bytes[address] == cargo_byte(crate.number, address - crate.at)
+  }
+}
+
+spec fn is_covered(crates: [Crate], address: Int) -> Bool {
+  any crate in crates { crate.at <= address < crate.end }
+}

@@ -1,0 +1,66 @@
+test "crates may touch each other and the walls, but not overlap them" {
+  var floor = Floor.new(8)
+  floor.place(2, 4)
+  expect floor.place(1, 2) fails :overlaps(Crate { number: 0, at: 2, end: 6 })
+  expect floor.place(5, 2) fails :overlaps(_)
+  expect floor.place(0, 8) fails :overlaps(_)
+  expect floor.place(each(-1, 7, Int.min_value(), Int.max_value()), 2) fails :off_the_floor
+  floor.place(0, 2)
+  floor.place(6, 2)
+  expect floor.stock == 8
+}
+
+test "shipping a crate out frees its bytes, but the floor was still needed" {
+  var floor = Floor.new(8)
+  floor.place(4, 4)
+  floor.keep_only(_ => false)
+  expect floor.stock == 0 and floor.needed == 8
+  floor.place(3, 2)
+}
+
+test "the inspection notices any damaged byte" {
+  crate = Crate { number: 7, at: 1, end: 5 }
+  var bytes = List.filled(6, u8(0))
+  pack(edit bytes, crate)
+  expect is_intact(bytes, crate)
+  bytes[each(1..5)] ^= 1
+  expect not is_intact(bytes, crate)
+}
+
+type Address = Int where -2 <= it <= 18
+type Width = Int where 1 <= it <= 5
+type Step = place(Address, Width) | ship(Address)
+
+// The model writes each crate's number, and the byte that it arrived with, on every byte it covers.
+test "the floor agrees with a plain model" (steps: List<Step>) {
+  var floor = Floor.new(16), model = Map<Int, (Int, u8)>(), arrivals = 0
+  for step in steps {
+    match step {
+      :place(at, size) => {
+        addresses = List.filled_by(size, offset => at + offset)
+        if addresses.all(address => 0 <= address < 16 and not model.has(address)) {
+          floor.place(at, size)
+          for offset, address in addresses {
+            model[address] = (arrivals, cargo_byte(arrivals, offset))
+          }
+
+          arrivals += 1
+        } else {
+          before = floor
+          expect floor.place(at, size) fails _
+          expect floor == before
+        }
+      }
+      :ship(address) => {
+        floor.keep_only(crate => not crate.covers(address))
+        if model.get(address) is some((number, _)) { model.retain((_, held) => held.0 != number) }
+      }
+    }
+
+    expect floor.stock == model.size
+    for address in 0..16 {
+      held = floor.crate_at(address).map(crate => (crate.number, floor.bytes[address]))
+      expect held == model.get(address)
+    }
+  }
+}
