@@ -1,0 +1,69 @@
+// Robson's adversary: how many crates it sends, and which it keeps between rounds.
+import ./crate { Crate }
+
+// The evenly spaced addresses offset, offset + spacing, offset + 2 * spacing and so on.
+pub data Positions { spacing: Size, offset: Size } where offset < spacing
+
+// The first round's positions are all the addresses.
+pub const every_address = Positions { spacing: 1, offset: 0 }
+
+pub fn Positions.has(self, address: Size) -> Bool { address % @spacing == @offset }
+
+// Whether a crate covers one of the positions.
+pub fn Positions.pins(self, crate: Crate) -> Bool {
+  claim result == any address in crate.at..crate.end { address % @spacing == @offset }
+
+  first = @first_from(crate.at)
+  proof covered_position(self, crate, first)
+  first < crate.end
+}
+
+// Names the address that shows that a crate is pinned.
+proof fn covered_position(positions: Positions, crate: Crate, position: Int) {
+  claim if crate.at <= position < crate.end and position % positions.spacing == positions.offset {
+    any address in crate.at..crate.end { address % positions.spacing == positions.offset }
+  }
+}
+
+fn Positions.first_from(self, start: Size) -> Int {
+  claim result >= start and result % @spacing == @offset
+  claim every address in start..result { address % @spacing != @offset }
+
+  past = start % @spacing
+  start - past + @offset + if past > @offset { @spacing } else { 0 }
+}
+
+// The two ways to drop every other position. The first keeps the offset, and the second shifts it.
+pub fn Positions.halves(self) -> (Positions, Positions) {
+  spacing = 2 * @spacing
+  (Positions { spacing, offset: @offset }, Positions { spacing, offset: @offset + @spacing })
+}
+
+// The next round's crates are as long as the spacing, so each needs a position to itself. A pinned
+// crate denies them one, and wastes the part of the spacing that it doesn't fill.
+pub fn Positions.waste(self, crates: [Crate]) -> Int {
+  var total = 0
+  for crate in crates {
+    if @pins(crate) { total += @spacing - crate.size() }
+  }
+
+  total
+}
+
+// Chooses the half of the positions that wastes more. A tie goes to the shifted half, which is
+// what keeps first fit from a perfect score.
+pub fn next_positions(last: Positions, crates: [Crate]) -> Positions {
+  claim result.spacing == 2 * last.spacing
+  claim result.offset == last.offset or result.offset == last.offset + last.spacing
+
+  (unshifted, shifted) = last.halves()
+  if unshifted.waste(crates) > shifted.waste(crates) { unshifted } else { shifted }
+}
+
+// The adversary sends as many crates as its limit allows.
+pub fn crates_to_send(stock_limit: Size, stock: Size, crate_size: Size) -> Size {
+  require stock <= stock_limit, crate_size > 0
+  claim stock + result * crate_size <= stock_limit < stock + (result + 1) * crate_size
+
+  (stock_limit - stock) / crate_size
+}
