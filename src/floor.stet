@@ -52,11 +52,7 @@ pub fn Floor.place(edit self, at: Int, size: Size) fails Refusal {
     }
   }
 
-  // If a crate were in the way, the first byte that the two shared would be taken.
-  prove every other in @crates { other.end <= at or at + size <= other.at } by {
-    prove if at < other.end and other.at < at + size { is_covered(@crates, max(at, other.at)) }
-  }
-
+  proof untaken_bytes_have_room(self, at, size)
   crate = Crate { number: @arrivals, at, end: at + size }
   pack(edit @bytes, crate)
   mark_taken(edit @taken, crate)
@@ -87,6 +83,29 @@ pub fn Floor.keep_only(edit self, stays: fn(Crate) -> Bool) {
 
     mark_taken(edit @taken, crate)
   }
+}
+
+// Returns the lowest address, from `start` on, that has room for a crate of this size.
+pub fn Floor.find_gap(self, size: Size, start: Size) -> Size? {
+  require size > 0, start <= @bytes.size
+  claim if result is some(gap) { gap >= start and @has_room(gap, size) }
+  claim every at in start..(result else @bytes.size) { not @has_room(at, size) }
+
+  var gap = start
+  for address in start..@taken.size {
+    invariant start <= gap <= address < gap + size
+    invariant every free in gap..address { not @taken[free] }
+    invariant every at in start..gap { not @has_room(at, size) }
+
+    if @taken[address] {
+      gap = address + 1
+    } else if address + 1 - gap == size {
+      proof untaken_bytes_have_room(self, gap, size)
+      return gap
+    }
+  }
+
+  none
 }
 
 // This searches all the crates, so it's for messages and small pictures.
@@ -151,4 +170,15 @@ spec fn holds_cargo(bytes: [u8], crate: Crate) -> Bool {
 
 spec fn is_covered(crates: [Crate], address: Int) -> Bool {
   any crate in crates { crate.at <= address < crate.end }
+}
+
+proof fn untaken_bytes_have_room(floor: Floor, at: Int, size: Int) {
+  require 0 <= at and size > 0 and at + size <= floor.taken.size
+  require every address in at..at + size { not floor.taken[address] }
+  claim floor.has_room(at, size)
+
+  // If a crate were in the way, the first byte that the two shared would be taken.
+  prove every other in floor.crates { other.end <= at or at + size <= other.at } by {
+    prove if at < other.end and other.at < at + size { is_covered(floor.crates, max(at, other.at)) }
+  }
 }

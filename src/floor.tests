@@ -18,6 +18,14 @@ test "shipping a crate out frees its bytes, but the floor was still needed" {
   floor.place(3, 2)
 }
 
+test "the search finds the lowest gap that's long enough" {
+  var floor = Floor.new(10)
+  floor.place(1, 1)
+  floor.place(4, 2)
+  expect [1, 2, 3, 4, 5].map(size => floor.find_gap(size, 0)) == [0, 2, 6, 6, none]
+  expect floor.find_gap(2, 3) == 6 and floor.find_gap(1, 10) is none
+}
+
 test "the inspection notices any damaged byte" {
   crate = Crate { number: 7, at: 1, end: 5 }
   var bytes = List.filled(6, u8(0))
