@@ -37,13 +37,7 @@ pub fn Floor.place(edit self, at: Int, size: Size) fails Refusal {
   require size > 0
   claim succeeds == (old self).has_room(at, size)
   claim if fails { identical(self, old self) }
-  claim @bytes.size == old @bytes.size
-  claim if succeeds {
-    @crates == old @crates + [Crate { number: old @arrivals, at, end: at + size }]
-      and @stock == old @stock + size
-      and @needed == max(old @needed, at + size)
-      and @arrivals == old @arrivals + 1
-  }
+  claim if succeeds { @is_after_placing(old self, at, size) }
 
   if at < 0 or at > @bytes.size - size { fail Refusal.off_the_floor }
   for address in at..at + size {
@@ -152,6 +146,23 @@ pub spec fn Floor.has_room(self, at: Int, size: Int) -> Bool {
   0 <= at
     and at + size <= @bytes.size
     and every crate in @crates { crate.end <= at or at + size <= crate.at }
+}
+
+pub spec fn Floor.is_lowest_gap(self, gap: Int, size: Int) -> Bool {
+  @has_room(gap, size) and every at in 0..gap { not @has_room(at, size) }
+}
+
+// Whether this floor is the earlier one with just one more crate, of this size and at this address.
+pub spec fn Floor.is_after_placing(self, before: Floor, at: Int, size: Int) -> Bool {
+  @crates.last() is some(crate)
+    and @crates == before.crates + [crate]
+    and crate.number == before.arrivals
+    and crate.at == at
+    and crate.end == at + size
+    and @bytes.size == before.bytes.size
+    and @stock == before.stock + size
+    and @needed == max(before.needed, at + size)
+    and @arrivals == before.arrivals + 1
 }
 
 spec fn are_apart(crates: [Crate]) -> Bool {

@@ -1,0 +1,106 @@
+// One game, from its first crate to its score. It's a plain value, which only moves can change.
+import ./adversary { Positions }
+import ./floor { Floor, Refusal }
+import ./level { Level }
+
+pub type Phase =
+  | placing(lowest_gap: Size)  // A crate is waiting, and this is the first place where it fits.
+  | round_over                 // The round's crates are all down, and it's the adversary's turn.
+  | jammed                     // A crate is waiting, and it fits nowhere.
+  | finished
+
+pub type Game {
+  pub readonly level: Level,
+  pub readonly floor: Floor,
+  pub readonly round: Size,           // The first is 1.
+  pub readonly positions: Positions,  // the ones that the adversary chose before this round
+  pub readonly waiting: Size,         // this round's crates that haven't been placed
+  pub readonly phase: Phase,
+}
+  // The adversary keeps to its limit, even counting the crates that are still to be placed.
+  claim @floor.stock + @waiting * @positions.spacing <= @level.stock_limit
+  claim @floor.stock <= @level.stock_limit
+  claim describes(@phase, @floor, @waiting, @positions.spacing)
+
+pub fn Game.new(level: Level) -> Game uses nothing {
+  floor = Floor.new(level.floor_size())
+  waiting = adversary.crates_to_send(level.stock_limit, floor.stock, 1)
+  phase = phase_of(floor, waiting, 1, 0)
+  Game { level, floor, round: 1, positions: adversary.every_address, waiting, phase }
+}
+
+pub fn Game.crate_size(self) -> Size { @positions.spacing }
+
+pub fn Game.is_last_round(self) -> Bool { @round == @level.rounds }
+
+// Puts the next waiting crate down.
+pub fn Game.place(edit self, at: Int) fails Refusal uses nothing {
+  require @phase is :placing(_)
+  claim succeeds == (old @floor).has_room(at, old @crate_size())
+  claim if fails { identical(self, old self) }
+  claim if succeeds { @floor.is_after_placing(old @floor, at, old @crate_size()) }
+  claim if succeeds { @waiting == old @waiting - 1 }
+
+  :placing(lowest_gap) = @phase else panic("a crate is waiting")
+  @floor.place(at, @positions.spacing)
+  @waiting -= 1
+
+  // Nothing leaves during a round, so no lower gap can have opened. Resuming the search is what
+  // makes a round take time in proportion to the floor, and not to the floor times the crates.
+  @phase = phase_of(@floor, @waiting, @positions.spacing, lowest_gap)
+}
+
+// The positions that the adversary would choose if the round ended now.
+pub fn Game.next_positions(self) -> Positions {
+  adversary.next_positions(@positions, @floor.crates)
+}
+
+// Takes the adversary's turn. After the last round, every crate ships out.
+pub fn Game.end_round(edit self) uses nothing {
+  require @phase is :round_over
+  claim @floor.bytes == old @floor.bytes and @floor.needed == old @floor.needed
+  claim if old @is_last_round() {
+    @phase is :finished and @floor.crates.is_empty()
+  } else {
+    @crate_size() == 2 * old @crate_size()
+      and @floor.crates == (old @floor.crates).filter(crate => @positions.pins(crate))
+  }
+
+  if @is_last_round() {
+    @floor.keep_only(_ => false)
+    @phase = :finished
+    return
+  }
+
+  positions = @next_positions()
+  @floor.keep_only(crate => positions.pins(crate))
+  @round += 1
+  @positions = positions
+  @waiting = adversary.crates_to_send(@level.stock_limit, @floor.stock, positions.spacing)
+  @phase = phase_of(@floor, @waiting, positions.spacing, 0)
+}
+
+// A game that hasn't ended has no score yet.
+pub fn Game.score(self) -> Int? uses nothing {
+  match @phase {
+    :finished => @level.score(@floor.needed)
+    :jammed => 0
+    :placing(_) | :round_over => none
+  }
+}
+
+fn phase_of(floor: Floor, waiting: Size, size: Size, search_from: Size) -> Phase {
+  proved require every at in 0..search_from { not floor.has_room(at, size) }
+  claim describes(result, floor, waiting, size)
+
+  if waiting == 0 { return :round_over }
+  if floor.find_gap(size, search_from) is some(gap) { :placing(gap) } else { :jammed }
+}
+
+spec fn describes(phase: Phase, floor: Floor, waiting: Int, size: Int) -> Bool {
+  match phase {
+    :placing(gap) => waiting > 0 and floor.is_lowest_gap(gap, size)
+    :jammed => waiting > 0 and every at in 0..floor.bytes.size { not floor.has_room(at, size) }
+    :round_over | :finished => waiting == 0
+  }
+}
