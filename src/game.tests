@@ -1,3 +1,4 @@
+import random
 import ./level { Preset }
 
 fn play(level: Level, moves: [Int]) -> Game {
@@ -60,4 +61,93 @@ test "in small games, the best of all plays needs exactly the bound" {
   (stock_limit, rounds) = each((2, 1), (4, 2), (8, 2), (8, 3))
   level = Level { stock_limit, rounds }
   expect least_floor(Game.new(level), 0, level.bound()) == level.bound()
+}
+
+// A slow, plain game, written from the rules. It calls none of the real code.
+data Model {
+  stock_limit: Int,
+  rounds_left: Int,
+  floor_size: Int,
+  crates: List<(Int, Int)> = [],  // Each is an address and a size.
+  size: Int = 1,
+  offset: Int = 0,
+  needed: Int = 0,
+}
+
+fn Model.fits(self, at: Int) -> Bool {
+  0 <= at <= @floor_size - @size
+    and @crates.all(((start, size)) => start + size <= at or at + @size <= start)
+}
+
+fn Model.gaps(self) -> List<Int> {
+  List.filled_by(@floor_size, at => at).filter(at => @fits(at))
+}
+
+fn Model.kept(self, offset: Int) -> List<(Int, Int)> {
+  @crates.filter(((at, size)) => List.filled_by(size, i => (at + i) % (2 * @size)).has(offset))
+}
+
+fn Model.waste(self, offset: Int) -> Int { @kept(offset).sum(crate => 2 * @size - crate.1) }
+
+fn Model.place(edit self, at: Int) {
+  @crates.push((at, @size))
+  @needed = max(@needed, at + @size)
+  while @rounds_left > 0 and @crates.sum(crate => crate.1) + @size > @stock_limit {
+    @rounds_left -= 1
+    if @waste(@offset + @size) >= @waste(@offset) { @offset += @size }
+    @crates = if @rounds_left == 0 { [] } else { @kept(@offset) }
+    @size *= 2
+  }
+}
+
+type SmallRounds = Int where 1 <= it <= 4
+type Multiple = Int where 1 <= it <= 3
+
+// How far into the list of gaps the random player may look. A tidy one plays near the bound.
+table Player | reach: Int {
+  tidy       | 2
+  loose      | 8
+  wild       | 1000
+}
+
+test "a whole game, with illegal moves in it, agrees with the model and replays the same" (
+  rounds: SmallRounds,
+  multiple: Multiple,
+  player: Player,
+  seed: u32,
+) {
+  stock_limit = multiple << rounds
+  level = Level { stock_limit, rounds }
+  var game = Game.new(level), rng = random.new(seed), moves = List<Int>()
+  var model = Model { stock_limit, rounds_left: rounds, floor_size: stock_limit * rounds }
+  while model.rounds_left > 0 {
+    gaps = model.gaps()
+    if gaps.is_empty() { break }
+    expect game.phase == :placing(gaps[0])
+
+    stray = rng.between(-2, model.floor_size + 2)
+    if not model.fits(stray) {
+      before = game
+      expect game.place(stray) fails _
+      expect game == before
+    }
+
+    at = gaps[rng.below(min(gaps.size, player.reach))]
+    moves.push(at)
+    model.place(at)
+    game.place(at)
+    expect game.floor.crates.sum(crate => crate.size()) <= stock_limit
+    while game.phase is :round_over { game.end_round() }
+    expect game.floor.crates.map(crate => (Int(crate.at), Int(crate.size()))) == model.crates
+  }
+
+  if model.rounds_left > 0 {
+    expect game.phase is :jammed and game.score() == 0
+  } else {
+    bound = stock_limit * (rounds + 1) / 2 - 2.pow(rounds - 1) + 1
+    expect model.needed >= bound
+    expect game.score() == 1000 * bound / model.needed
+  }
+
+  expect play(level, moves) == game
 }
