@@ -1,0 +1,48 @@
+// Results in words and numbers.
+import ./first_fit
+import ./game { Game }
+import ./level { Level, perfect_score }
+
+pub fn bytes(count: Int) -> Text {
+  "{count.with_commas()} {if count == 1 { "byte" } else { "bytes" }}"
+}
+
+pub fn heading(level: Level) -> Text {
+  "Stock limit {bytes(level.stock_limit)}, {level.rounds.with_noun("round", "rounds")}, "
+    + "crates of up to {bytes(level.largest_crate())}.\n"
+}
+
+// How a game that has ended turned out.
+pub fn outcome(game: Game) -> Text {
+  score = game.score() else panic("the game has ended")
+  story = if game.phase is :jammed {
+    "Jammed! No gap on the floor can take a crate of {bytes(game.crate_size())}.\n"
+  } else {
+    "All {game.floor.arrivals.with_commas()} crates left with their bytes intact.\n"
+      + "Floor needed: {bytes(game.floor.needed)}. Robson's bound: {bytes(game.level.bound())}.\n"
+  }
+
+  "{story}Score: {score} of {perfect_score}\n"
+}
+
+// Has first fit play a whole game, and reports on each round.
+pub fn first_fit_game(level: Level) -> Text {
+  var game = Game.new(level)
+  var rows: List<List<Text>> = [["round", "crate size", "arrived", "shipped out", "floor needed"]]
+  while game.score() is none {
+    var row = [game.round, game.crate_size(), game.waiting].map(n => n.with_commas())
+    first_fit.play_round(edit game)
+    crates_before = game.floor.crates.size
+    game.end_round()
+    row.push((crates_before - game.floor.crates.size).with_commas())
+    row.push(game.floor.needed.with_commas())
+    rows.push(row)
+  }
+
+  var text = heading(level) + "\n"
+  for row in rows {
+    text.add(List.filled_by(row.size, i => row[i].pad_start(rows[0][i].size)).join("  ") + "\n")
+  }
+
+  "{text}\n{outcome(game)}"
+}
