@@ -103,11 +103,18 @@ fn Model.place(edit self, at: Int) {
 type SmallRounds = Int where 1 <= it <= 4
 type Multiple = Int where 1 <= it <= 3
 
-// How far into the list of gaps the random player may look. A tidy one plays near the bound.
-table Player | reach: Int {
-  tidy       | 2
-  loose      | 8
-  wild       | 1000
+// A tidy player stays near the bound. A reckless one heads for the addresses that stay pinned the
+// longest, and often jams.
+type Player = tidy | wild | reckless
+
+fn Player.choose(self, gaps: [Int], edit rng: random.Rng) -> Int? {
+  match self {
+    :tidy => rng.choice(gaps.first_items(2))
+    :wild => rng.choice(gaps)
+    :reckless => gaps.first_where(at => at % 8 == 7)
+      else gaps.first_where(at => at % 2 == 0)
+      else rng.choice(gaps)
+  }
 }
 
 test "a whole game, with illegal moves in it, agrees with the model and replays the same" (
@@ -122,7 +129,7 @@ test "a whole game, with illegal moves in it, agrees with the model and replays 
   var model = Model { stock_limit, rounds_left: rounds, floor_size: stock_limit * rounds }
   while model.rounds_left > 0 {
     gaps = model.gaps()
-    if gaps.is_empty() { break }
+    at = player.choose(gaps, edit rng) else break
     expect game.phase == :placing(gaps[0])
 
     stray = rng.between(-2, model.floor_size + 2)
@@ -132,7 +139,6 @@ test "a whole game, with illegal moves in it, agrees with the model and replays 
       expect game == before
     }
 
-    at = gaps[rng.below(min(gaps.size, player.reach))]
     moves.push(at)
     model.place(at)
     game.place(at)
