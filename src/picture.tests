@@ -1,0 +1,26 @@
+fn sample_floor() -> Floor {
+  var floor = Floor.new(36)
+  for (at, size) in [(0, 1), (1, 1), (3, 2), (6, 2), (14, 4)] { floor.place(at, size) }
+  floor
+}
+
+test "the plan shows each crate's ends, and each free address" {
+  expect draw(sample_floor(), :plan(20), :plain).lines() == [
+    "   0 |[==][==]  2 [======]  5 [======]  8   9  10  11  12  13 [=======|",
+    "  16 |=======] 18  19  20  21  22  23  24  25  26  27  28  29  30  31 |",
+    "  32 | 32  33  34  35 |",
+  ]
+}
+
+test "a shipment shows the positions, and which crates leave" {
+  positions = Positions { spacing: 4, offset: 0 }
+  expect draw(sample_floor(), :shipment(positions), :plain).lines() == [
+    "   0 |[=*](--)  . [=====*]  . (------)  *   .   .   .   *   . [=======|",
+    "  16 |==*====]  .   .   *   .   .   .   *   .   .   .   *   .   .   . |",
+  ]
+}
+
+test "in color, the addresses beyond the bound are red" {
+  picture = draw(sample_floor(), :plan(20), :colored)
+  expect picture.contains("\u{1b}[2m 19 ") and picture.contains("\u{1b}[31m 20 ")
+}
