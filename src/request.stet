@@ -1,0 +1,51 @@
+// What a player can type.
+
+pub type Count = Int where it >= 1
+
+pub type Request =
+  | put(List<Int>)  // Puts a crate at each address.
+  | fit(Count)      // Has first fit place this many crates.
+  | fit_all
+  | look
+  | help
+  | quit
+
+pub const help = """
+  Crates arrive in rounds of doubling size, and never move once they're down.
+  Between rounds the adversary drops every other one of its positions, keeping
+  the half that wastes more of your floor. Crates that cover a position stay,
+  and the rest ship out. Use as little floor as you can, counting from byte 0.
+
+    4        put the next crate down with its first byte at address 4
+    4 6 9    put several down (if one is refused, they all are)
+    fit      put the next crate in the lowest gap; also `fit 5` and `fit all`
+    look     draw the floor again
+    help     show this
+    quit     leave the game
+
+  """
+
+pub fn parse(line: Str) -> Request? {
+  words = line.words().list()
+  match words {
+    [] | ["look"] => :look
+    ["fit"] => :fit(1)
+    ["fit", "all"] => :fit_all
+    ["fit", count] => :fit(try Count.of(try count.to_int()))
+    ["help"] | ["?"] => :help
+    ["quit"] | ["q"] => :quit
+    else => {
+      var addresses = List<Int>()
+      for word in words { addresses.push(try word.to_int()) }
+      :put(addresses)
+    }
+  }
+}
+
+expect parse(" 4  6\t-9 ") == :put([4, 6, -9])
+expect parse("fit 5") == :fit(5)
+expect parse("") == :look
+
+test "anything else isn't understood" {
+  expect parse(each("4 x", "4.5", "fit 0", "fit -1", "fit 1 2", "99999999999999999999")) is none
+}
