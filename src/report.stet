@@ -1,10 +1,15 @@
 // Results in words and numbers.
+import ./adversary { Positions }
 import ./first_fit
 import ./game { Game }
 import ./level { Level, perfect_score }
 
 pub fn bytes(count: Int) -> Text {
   "{count.with_commas()} {if count == 1 { "byte" } else { "bytes" }}"
+}
+
+pub fn positions(chosen: Positions) -> Text {
+  [0, 1, 2].map(i => "{chosen.offset + i * chosen.spacing}").join(", ") + "..."
 }
 
 pub fn heading(level: Level) -> Text {

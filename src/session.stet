@@ -1,0 +1,123 @@
+// A game that's played by hand. It takes lines and returns text, and leaves the terminal to main.
+import ./first_fit
+import ./game { Game }
+import ./level { Level }
+import ./picture { Palette, View }
+import ./report { bytes }
+import ./request
+
+pub type Session { game: Game, palette: Palette, has_quit: Bool = false }
+
+// The message says why a line of moves was refused.
+type Refused { message: Text }
+
+pub fn Session.new(level: Level, palette: Palette) -> Session {
+  Session { game: Game.new(level), palette }
+}
+
+pub fn Session.is_over(self) -> Bool { @has_quit or @game.score() is not none }
+
+pub fn Session.welcome(self) -> Text {
+  "THE FRAGMENTED WAREHOUSE\n{report.heading(@game.level)}"
+    + "Type an address to put a crate down, or `help` for the rules.\n\n{@status()}"
+}
+
+pub fn Session.respond(edit self, line: Str) -> Text {
+  require not @is_over()
+
+  wanted = request.parse(line) else return "Type an address, or `help` for the commands.\n"
+  match wanted {
+    :put(addresses) => @put(addresses)
+    :fit(count) => @fit(count)
+    :fit_all => @fit(@game.waiting)
+    :look => @status()
+    :help => request.help
+    :quit => {
+      @has_quit = true
+      "You left before the end, so there's no score.\n"
+    }
+  }
+}
+
+fn Session.put(edit self, addresses: [Int]) -> Text {
+  place_all(edit @game, addresses) catch refused { return refusal(refused) }
+  @move_on()
+}
+
+fn Session.fit(edit self, count: Int) -> Text {
+  check_waiting(@game, count) catch refused { return refusal(refused) }
+  var addresses = List<Text>()
+  while addresses.size < count and @game.phase is :placing(_) {
+    addresses.push("{first_fit.place(edit @game)}")
+  }
+
+  "First fit chose {addresses.join(" ")}.\n{@move_on()}"
+}
+
+// Takes any turns that the adversary is due, and shows where that leaves the player.
+fn Session.move_on(edit self) -> Text {
+  var text = ""
+  while @game.phase is :round_over {
+    text.add(if @game.is_last_round() { @last_look() } else { @shipment() })
+    @game.end_round()
+  }
+
+  match @game.phase {
+    :placing(_) | :round_over => text + @status()
+    :jammed => text + @status() + report.outcome(@game)
+    :finished => text + report.outcome(@game)
+  }
+}
+
+fn Session.status(self) -> Text {
+  level = @game.level
+  floor = @game.floor
+  crates = @game.waiting.with_noun("crate", "crates")
+  "Round {@game.round} of {level.rounds}: {crates} of {bytes(@game.crate_size())} to place. "
+    + "Stock {floor.stock}/{level.stock_limit}. Floor {floor.needed}, bound {level.bound()}.\n"
+    + @draw(:plan(level.bound()))
+}
+
+fn Session.shipment(self) -> Text {
+  positions = @game.next_positions()
+  kept = @game.floor.crates.count(crate => positions.pins(crate))
+  "Round {@game.round} is over. The adversary picks {report.positions(positions)} (*), "
+    + "keeps {kept} and ships {@game.floor.crates.size - kept}.\n{@draw(:shipment(positions))}\n"
+}
+
+fn Session.last_look(self) -> Text {
+  "The last round is over, and everything ships out.\n{@draw(:plan(@game.level.bound()))}\n"
+}
+
+fn Session.draw(self, view: View) -> Text { picture.draw(@game.floor, view, @palette) }
+
+// Places a crate at each address, or none of them.
+fn place_all(edit game: Game, addresses: [Int]) fails Refused {
+  claim if fails { identical(game, old game) }
+
+  check_waiting(game, addresses.size)
+  var next = game
+  for at in addresses {
+    crate = "a crate of {bytes(next.crate_size())} at {at}"
+    if next.phase is :jammed { fail Refused { message: "no gap would be left for {crate}" } }
+    next.place(at) catch reason {
+      problem = match reason {
+        :off_the_floor => "would be off the floor, which is bytes 0 to {next.floor.bytes.size - 1}"
+        :overlaps(other) => "would overlap the one at {other.at}"
+      }
+
+      fail Refused { message: "{crate} {problem}" }
+    }
+  }
+
+  game = next
+}
+
+// A line can't run on into the next round, since the player hasn't seen that floor yet.
+fn check_waiting(game: Game, count: Int) fails Refused {
+  if count > game.waiting {
+    fail Refused { message: "this round has only {game.waiting.with_noun("crate", "crates")} left" }
+  }
+}
+
+fn refusal(refused: Refused) -> Text { "Refused: {refused.message}.\n" }

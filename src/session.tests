@@ -1,0 +1,70 @@
+import ./level { Preset }
+
+fn after(preset: Preset, lines: [Str]) -> (Session, Text) {
+  var session = Session.new(preset.level, :plain), reply = session.welcome()
+  for line in lines { reply = session.respond(line) }
+  (session, reply)
+}
+
+test "a refused line says why, and changes nothing" {
+  (line, reason) = each(
+    ("7", "a crate of 2 bytes at 7 would overlap the one at 7"),
+    ("8 9", "a crate of 2 bytes at 9 would overlap the one at 8"),
+    ("8 23", "a crate of 2 bytes at 23 would be off the floor, which is bytes 0 to 23"),
+    ("-1", "a crate of 2 bytes at -1 would be off the floor, which is bytes 0 to 23"),
+    ("8 10 12", "this round has only 2 crates left"),
+    ("fit 3", "this round has only 2 crates left"),
+  )
+
+  (session, reply) = after(:shed, ["fit all", line])
+  expect reply == "Refused: {reason}.\n"
+  expect session == after(:shed, ["fit all"]).0
+}
+
+test "the end of a round shows the shipment, and then the new floor" {
+  expect after(:shed, ["0 1 2 3 4 5", "fit 2"]).1.lines() == [
+    "First fit chose 6 7.",
+    "Round 1 is over. The adversary picks 1, 3, 5... (*), keeps 4 and ships 4.",
+    "   0 |(--)[=*](--)[=*](--)[=*](--)[=*]  .   *   .   *   .   *   .   * |",
+    "",
+    "Round 2 of 3: 2 crates of 2 bytes to place. Stock 4/8. Floor 8, bound 13.",
+    "   0 |  0 [==]  2 [==]  4 [==]  6 [==]  8   9  10  11  12  13  14  15 |",
+    "  16 | 16  17  18  19  20  21  22  23 |",
+  ]
+}
+
+// Spoiler: one byte that's given up in the first round breaks the adversary's tie.
+test "each level that's played by hand can be won with a perfect score" {
+  preset = each(Preset.shed, Preset.depot, Preset.hangar)
+  limit = preset.level.stock_limit
+  var session = after(preset, ["fit {limit - 1}", "{limit}"]).0
+  while not session.is_over() { _ = session.respond("fit all") }
+  expect session.game.score() == 1000
+}
+
+test "a jam ends the game" {
+  first_round = "7 15 23 31 39 47 55 63 0 2 4 6 8 10 12 14"
+  (session, reply) = after(:depot, [first_round, "0 4 8 12", "0 8"])
+  expect session.is_over()
+  expect reply.ends_with(
+    "Jammed! No gap on the floor can take a crate of 8 bytes.\nScore: 0 of 1000\n"
+  )
+}
+
+type Address = Int where -1 <= it <= 64
+type Line = addresses(List<Address>) | fit(Int) | fit_all | other(Text)
+
+test "whatever is typed, the player gets an answer" (lines: List<Line>) {
+  var session = after(:depot, []).0
+  for line in lines {
+    if session.is_over() { break }
+    typed = match line {
+      :addresses(addresses) => addresses.map(at => "{at}").join(" ")
+      :fit(count) => "fit {count}"
+      :fit_all => "fit all"
+      :other(text) => text
+    }
+
+    expect session.respond(typed).ends_with("\n")
+  }
+}
