@@ -1,5 +1,5 @@
 // These tests run the real main on a simulated machine.
-import server/scenarios { CommandResult, run_command }
+import server/scenarios { CommandResult, becomes_true, run_command, start_command }
 
 fn with_tool(scene: fn()) { scenarios.run(main, autostart: false, scene) }
 
@@ -39,5 +39,42 @@ test "a game that can't be set up is refused" with scenarios {
     for arguments in ["auto attic", "auto --stock 0", "auto --rounds 0", "auto --rounds 25"] {
       expect run_command(arguments).exit_code == 2
     }
+  })
+}
+
+test "a game is played from standard input, and mistakes cost nothing" with scenarios {
+  with_tool(() => {
+    result = run_command("play", input: "fit 7\n6\nnonsense\n8\n9\n9\n")
+    expect result.exit_code == 0 and result.stderr == ""
+    expect result.stdout.contains(
+      "> 6\nRefused: a crate of 1 byte at 6 would overlap the one at 6."
+    )
+    expect result.stdout.ends_with("Robson's bound: 13 bytes.\nScore: 1000 of 1000\n")
+  })
+}
+
+test "the end of the input leaves the game" with scenarios {
+  with_tool(() => {
+    result = run_command("play depot", input: "0 1")
+    expect result.exit_code == 0
+    expect result.stdout.ends_with("> quit\nYou left before the end, so there's no score.\n")
+  })
+}
+
+test "on a terminal, each line is answered as it's typed" with scenarios {
+  with_tool(() => {
+    process = start_command("play", has_terminal: true)
+    process.type_text("3\n")
+    expect becomes_true(1s, () => process.terminal_output().contains("7 crates of 1 byte to place"))
+    process.type_text("quit\n")
+    expect process.wait_for_exit(1s) == 0
+  })
+}
+
+test "a floor that's played by hand fits on a screen" with scenarios {
+  with_tool(() => {
+    lines = run_command("play --stock 64 --rounds 4").stdout.lines().map(line => line.size)
+    expect lines.size <= 24 and lines.all(width => width <= 80)
+    expect run_command("play harbor").exit_code == 2
   })
 }
