@@ -49,7 +49,11 @@ test "a game is played from standard input, and mistakes cost nothing" with scen
     expect result.stdout.contains(
       "> 6\nRefused: a crate of 1 byte at 6 would overlap the one at 6."
     )
-    expect result.stdout.ends_with("Robson's bound: 13 bytes.\nScore: 1000 of 1000\n")
+    expect result.stdout.lines().last_items(3).join("\n") == """
+      Floor needed: 13 bytes. Robson's bound: 13 bytes.
+      Score: 1000 of 1000
+      Perfect. No allocator could have done it in less.
+      """
   })
 }
 

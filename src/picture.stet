@@ -24,8 +24,8 @@ data Cell { text: Text, style: Text }
 pub fn draw(floor: Floor, view: View, palette: Palette) -> Text {
   require floor.bytes.size <= largest_floor
 
-  // Only the plan has anything to show on floor that's never been used.
-  shown = if view is :plan(_) { floor.bytes.size } else { floor.needed }
+  // Only the plan has anything to show on rows that have never been used, after the first.
+  shown = if view is :plan(_) { floor.bytes.size } else { max(floor.needed, 1) }
   var picture = ""
   for start in 0..shown by bytes_per_row {
     var row = "{start}".pad_start(4) + " |"

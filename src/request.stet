@@ -6,6 +6,7 @@ pub type Request =
   | put(List<Int>)  // Puts a crate at each address.
   | fit(Count)      // Has first fit place this many crates.
   | fit_all
+  | scout
   | look
   | help
   | quit
@@ -19,6 +20,7 @@ pub const help = """
     4        put the next crate down with its first byte at address 4
     4 6 9    put several down (if one is refused, they all are)
     fit      put the next crate in the lowest gap; also `fit 5` and `fit all`
+    scout    see what the adversary would do if the round ended now
     look     draw the floor again
     help     show this
     quit     leave the game
@@ -32,6 +34,7 @@ pub fn parse(line: Str) -> Request? {
     ["fit"] => :fit(1)
     ["fit", "all"] => :fit_all
     ["fit", count] => :fit(try Count.of(try count.to_int()))
+    ["scout"] => :scout
     ["help"] | ["?"] => :help
     ["quit"] | ["q"] => :quit
     else => {

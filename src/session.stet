@@ -1,7 +1,7 @@
 // A game that's played by hand. It takes lines and returns text, and leaves the terminal to main.
 import ./first_fit
 import ./game { Game }
-import ./level { Level }
+import ./level { Level, perfect_score }
 import ./picture { Palette, View }
 import ./report { bytes }
 import ./request
@@ -30,6 +30,7 @@ pub fn Session.respond(edit self, line: Str) -> Text {
     :put(addresses) => @put(addresses)
     :fit(count) => @fit(count)
     :fit_all => @fit(@game.waiting)
+    :scout => @scout()
     :look => @status()
     :help => request.help
     :quit => {
@@ -65,7 +66,15 @@ fn Session.move_on(edit self) -> Text {
   match @game.phase {
     :placing(_) | :round_over => text + @status()
     :jammed => text + @status() + report.outcome(@game)
-    :finished => text + report.outcome(@game)
+    :finished => {
+      hint = if @game.score() == perfect_score {
+        "Perfect. No allocator could have done it in less.\n"
+      } else {
+        "The bound can be met. Try again, and `scout` to see how the adversary decides.\n"
+      }
+
+      text + report.outcome(@game) + hint
+    }
   }
 }
 
@@ -83,6 +92,23 @@ fn Session.shipment(self) -> Text {
   kept = @game.floor.crates.count(crate => positions.pins(crate))
   "Round {@game.round} is over. The adversary picks {report.positions(positions)} (*), "
     + "keeps {kept} and ships {@game.floor.crates.size - kept}.\n{@draw(:shipment(positions))}\n"
+}
+
+// Shows how the adversary decides, which is what a player needs to know to beat first fit.
+fn Session.scout(self) -> Text {
+  if @game.is_last_round() {
+    return "This is the last round, so everything will ship out.\n"
+  }
+
+  (unshifted, shifted) = @game.positions.halves()
+  var text = "Each crate that's kept wastes {bytes(shifted.spacing)}, less its own size.\n"
+  for half in [unshifted, shifted] {
+    text.add("  Picking {report.positions(half)} wastes {bytes(half.waste(@game.floor.crates))}.\n")
+  }
+
+  text
+    + "The adversary picks the greater waste, or the second on a tie. So far, that's:\n"
+    + @draw(:shipment(@game.next_positions()))
 }
 
 fn Session.last_look(self) -> Text {

@@ -33,13 +33,38 @@ test "the end of a round shows the shipment, and then the new floor" {
   ]
 }
 
+test "scouting shows both of the adversary's choices, and changes nothing" {
+  (session, reply) = after(:shed, ["0 1 2", "scout"])
+  expect session == after(:shed, ["0 1 2"]).0
+  expect reply.lines() == [
+    "Each crate that's kept wastes 2 bytes, less its own size.",
+    "  Picking 0, 2, 4... wastes 2 bytes.",
+    "  Picking 1, 3, 5... wastes 1 byte.",
+    "The adversary picks the greater waste, or the second on a tie. So far, that's:",
+    "   0 |[=*](--)[=*]  .   *   .   *   .   *   .   *   .   *   .   *   . |",
+  ]
+}
+
+test "there's nothing to scout in the last round" {
+  expect after(:shed, ["fit all", "fit all", "scout"]).1.starts_with("This is the last round")
+}
+
+test "a finished game ends with praise or a hint" {
+  expect after(:shed, ["fit 7", "8", "9", "9"]).1.contains("Perfect.")
+  expect after(:shed, ["fit all", "fit all", "fit all"]).1.contains("The bound can be met.")
+}
+
 // Spoiler: one byte that's given up in the first round breaks the adversary's tie.
-test "each level that's played by hand can be won with a perfect score" {
-  preset = each(Preset.shed, Preset.depot, Preset.hangar)
-  limit = preset.level.stock_limit
-  var session = after(preset, ["fit {limit - 1}", "{limit}"]).0
-  while not session.is_over() { _ = session.respond("fit all") }
-  expect session.game.score() == 1000
+test "every game that fits on a screen can be won with a perfect score" {
+  for rounds in 1..=5 {
+    for limit in 1 << rounds..=picture.largest_floor / rounds by 1 << rounds {
+      var session = Session.new(Level { stock_limit: limit, rounds }, :plain)
+      _ = session.respond("fit {limit - 1}")
+      _ = session.respond(if rounds > 1 { "{limit}" } else { "fit" })
+      while not session.is_over() { _ = session.respond("fit all") }
+      expect session.game.score() == 1000
+    }
+  }
 }
 
 test "a jam ends the game" {
