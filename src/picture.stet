@@ -13,6 +13,7 @@ pub type Palette = plain | colored
 pub type View =
   | plan(bound: Size)    // Each free byte shows its address, in red if it's beyond the bound.
   | shipment(Positions)  // Positions are stars, and crates that will leave are in parentheses.
+  | contents             // Each byte shows its value in hex.
 
 // The styles are ANSI codes. Each size of crate has its own.
 const size_styles: List<Text> = ["30;46", "30;42", "30;43", "30;45", "97;44"]
@@ -30,9 +31,10 @@ pub fn draw(floor: Floor, view: View, palette: Palette) -> Text {
   for start in 0..shown by bytes_per_row {
     var row = "{start}".pad_start(4) + " |"
     for address in start..min(start + bytes_per_row, floor.bytes.size) {
+      byte = floor.bytes[address]
       cell = match floor.crate_at(address) {
-        some(crate) => crate_cell(crate, address, view)
-        none => free_cell(address, view)
+        some(crate) => crate_cell(crate, address, byte, view)
+        none => free_cell(address, byte, view)
       }
 
       row.add(palette.paint(cell))
@@ -44,7 +46,7 @@ pub fn draw(floor: Floor, view: View, palette: Palette) -> Text {
   picture
 }
 
-fn free_cell(address: Size, view: View) -> Cell {
+fn free_cell(address: Size, byte: u8, view: View) -> Cell {
   match view {
     :plan(bound) => {
       Cell { text: "{address} ".pad_start(4), style: if address < bound { faint } else { red } }
@@ -52,10 +54,11 @@ fn free_cell(address: Size, view: View) -> Cell {
     :shipment(positions) => {
       Cell { text: if positions.has(address) { "  * " } else { "  . " }, style: faint }
     }
+    :contents => Cell { text: " {byte.hex(2)} ", style: faint }
   }
 }
 
-fn crate_cell(crate: Crate, address: Size, view: View) -> Cell {
+fn crate_cell(crate: Crate, address: Size, byte: u8, view: View) -> Cell {
   style = size_styles[crate.size().trailing_zeros() % size_styles.size]
   match view {
     :plan(_) => Cell { text: framed(crate, address, "[=]", "=="), style }
@@ -64,6 +67,7 @@ fn crate_cell(crate: Crate, address: Size, view: View) -> Cell {
       Cell { text: framed(crate, address, "[=]", middle), style }
     }
     :shipment(_) => Cell { text: framed(crate, address, "(-)", "--"), style: red }
+    :contents => Cell { text: framed(crate, address, "[ ]", byte.hex(2)), style }
   }
 }
 

@@ -1,3 +1,5 @@
+import ./crate { cargo_byte }
+
 fn sample_floor() -> Floor {
   var floor = Floor.new(36)
   for (at, size) in [(0, 1), (1, 1), (3, 2), (6, 2), (14, 4)] { floor.place(at, size) }
@@ -18,6 +20,15 @@ test "a shipment shows the positions, and which crates leave" {
     "   0 |[=*](--)  . [=====*]  . (------)  *   .   .   .   *   . [=======|",
     "  16 |==*====]  .   .   *   .   .   .   *   .   .   .   *   .   .   . |",
   ]
+}
+
+test "the contents show each crate's cargo, and what a departed crate left behind" {
+  var floor = Floor.new(4)
+  floor.place(0, 2)
+  floor.place(3, 1)
+  floor.keep_only(crate => crate.at == 0)
+  (a, b, stale) = (cargo_byte(0, 0).hex(2), cargo_byte(0, 1).hex(2), cargo_byte(1, 0).hex(2))
+  expect draw(floor, :contents, :plain) == "   0 |[{a}  {b}] 00  {stale} |\n"
 }
 
 test "in color, the addresses beyond the bound are red" {

@@ -7,6 +7,7 @@ pub type Request =
   | fit(Count)      // Has first fit place this many crates.
   | fit_all
   | scout
+  | peek
   | look
   | help
   | quit
@@ -21,6 +22,7 @@ pub const help = """
     4 6 9    put several down (if one is refused, they all are)
     fit      put the next crate in the lowest gap; also `fit 5` and `fit all`
     scout    see what the adversary would do if the round ended now
+    peek     see the floor's real bytes, in hex
     look     draw the floor again
     help     show this
     quit     leave the game
@@ -35,6 +37,7 @@ pub fn parse(line: Str) -> Request? {
     ["fit", "all"] => :fit_all
     ["fit", count] => :fit(try Count.of(try count.to_int()))
     ["scout"] => :scout
+    ["peek"] => :peek
     ["help"] | ["?"] => :help
     ["quit"] | ["q"] => :quit
     else => {

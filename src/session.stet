@@ -31,6 +31,7 @@ pub fn Session.respond(edit self, line: Str) -> Text {
     :fit(count) => @fit(count)
     :fit_all => @fit(@game.waiting)
     :scout => @scout()
+    :peek => "Crates are in brackets. Other bytes are unused or stale.\n{@draw(:contents)}"
     :look => @status()
     :help => request.help
     :quit => {

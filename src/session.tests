@@ -49,6 +49,10 @@ test "there's nothing to scout in the last round" {
   expect after(:shed, ["fit all", "fit all", "scout"]).1.starts_with("This is the last round")
 }
 
+test "peeking shows the floor's bytes" {
+  expect after(:shed, ["peek"]).1.lines()[1] == "   0 |{" 00 ".repeat(16)}|"
+}
+
 test "a finished game ends with praise or a hint" {
   expect after(:shed, ["fit 7", "8", "9", "9"]).1.contains("Perfect.")
   expect after(:shed, ["fit all", "fit all", "fit all"]).1.contains("The bound can be met.")
