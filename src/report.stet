@@ -4,9 +4,7 @@ import ./first_fit
 import ./game { Game }
 import ./level { Level, perfect_score }
 
-pub fn bytes(count: Int) -> Text {
-  "{count.with_commas()} {if count == 1 { "byte" } else { "bytes" }}"
-}
+pub fn bytes(count: Int) -> Text { count.with_noun("byte", "bytes") }
 
 pub fn positions(chosen: Positions) -> Text {
   [0, 1, 2].map(i => "{chosen.offset + i * chosen.spacing}").join(", ") + "..."
