@@ -80,6 +80,22 @@ test "a jam ends the game" {
   )
 }
 
+fn run_of(count: Size, first: Int, step: Int) -> Text {
+  List.filled_by(count, i => "{first + i * step}").join(" ")
+}
+
+test "a floor can jam partway through a line" {
+  // This leaves four crates of 8 bytes to place, and one gap, at 248.
+  var session = Session.new(Level { stock_limit: 64, rounds: 4 }, :plain)
+  for line in [run_of(31, 7, 8), run_of(32, 0, 2), "253", run_of(16, 0, 4), run_of(8, 0, 8)] {
+    _ = session.respond(line)
+  }
+
+  expect session.respond("248 0") == "Refused: no gap would be left for a crate of 8 bytes at 0.\n"
+  expect session.respond("fit all").starts_with("First fit chose 248.\n")
+  expect session.game.score() == 0
+}
+
 type Address = Int where -1 <= it <= 64
 type Line = addresses(List<Address>) | fit(Int) | fit_all | other(Text)
 
