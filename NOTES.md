@@ -17,3 +17,15 @@
 5. Between rounds, the crates that cover the adversary's positions stay, and all the others leave.
 6. The same moves always earn the same score.
 7. The built-in player always takes the lowest gap that fits.
+
+## Other rules
+- The floor that you needed runs from byte 0 to the end of the furthest crate that you ever placed.
+- The score is rounded down, so only meeting the bound earns 1000.
+- The adversary sends as many crates as its limit allows, which in some rounds is none.
+- After the last round, every crate ships out.
+- A line of moves can't run on into the next round. There's no undo, since crates never move.
+- `play` takes floors of up to 256 bytes. `auto` takes a stock limit of up to 2^24 bytes, and up to
+  24 rounds.
+- The end of the input quits, with no score. Any game exits with 0, however it ends. A wrong command
+  line exits with 2, and a failure to read or write with 1.
+- The floor is in color only on a terminal, and not if NO_COLOR is set.
