@@ -88,6 +88,8 @@ pub fn Floor.find_gap(self, size: Size, start: Size) -> Size? {
   var gap = start
   for address in start..@taken.size {
     invariant start <= gap <= address < gap + size
+
+    // The bytes from `gap` to here are free, and no earlier address had room.
     invariant every free in gap..address { not @taken[free] }
     invariant every at in start..gap { not @has_room(at, size) }
 
