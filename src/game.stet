@@ -40,6 +40,7 @@ pub fn Game.place(edit self, at: Int) fails Refusal uses nothing {
   claim if fails { identical(self, old self) }
   claim if succeeds { @floor.is_after_placing(old @floor, at, old @crate_size()) }
   claim if succeeds { @waiting == old @waiting - 1 }
+  claim @level == old @level and @positions == old @positions
 
   :placing(lowest_gap) = @phase else panic("a crate is waiting")
   @floor.place(at, @positions.spacing)
@@ -58,6 +59,7 @@ pub fn Game.next_positions(self) -> Positions {
 // Takes the adversary's turn. After the last round, every crate ships out.
 pub fn Game.end_round(edit self) uses nothing {
   require @phase is :round_over
+  claim @level == old @level
   claim @floor.bytes == old @floor.bytes and @floor.needed == old @floor.needed
   claim if old @is_last_round() {
     @phase is :finished and @floor.crates.is_empty()
