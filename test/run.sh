@@ -21,3 +21,23 @@ expect_text 'Floor needed: 209,715,200 bytes.'
 # A hand-played game's moves can come from a pipe.
 printf '0 1 2 3 4 5 6 7\n8 10\n12\n' | "$PROGRAM" play shed > out
 expect_text 'Score: 812 of 1000'
+
+# These are the checksums of all that the plain, untuned program printed for the same games.
+expect_sum() {
+  expected=$1
+  shift
+  timeout 120 "$PROGRAM" "$@" > out
+  [ "$(cksum < out)" = "$expected" ] || { echo "'$*' has changed:"; cat out; exit 1; }
+}
+
+expect_sum '4010751957 1229' auto harbor
+expect_sum '2451957365 1574' auto --stock 16777216 --rounds 24
+expect_sum '419514883 810' auto --stock 16777216 --rounds 10
+expect_sum '222395153 314' auto --stock 16777214 --rounds 1
+expect_sum '1683596376 425' auto --stock 9999992 --rounds 3
+expect_sum '2696753048 1464' auto --stock 12582912 --rounds 22
+
+# `peek` shows the cargo of the most crates, and of the longest, that a player can see.
+printf 'fit 255\npeek\n' | expect_sum '4265167870 4811' play --stock 256 --rounds 1
+printf 'fit all\npeek\nfit all\npeek\nfit all\npeek\nfit all\npeek\n' |
+  expect_sum '3832412646 7000' play hangar
