@@ -1,5 +1,6 @@
 // Robson's adversary: how many crates it sends, and which it keeps between rounds.
 import ./crate { Crate }
+import ./row { Row }
 
 // The evenly spaced addresses offset, offset + spacing, offset + 2 * spacing and so on.
 pub data Positions { spacing: Size, offset: Size } where offset < spacing
@@ -41,10 +42,11 @@ pub fn Positions.halves(self) -> (Positions, Positions) {
 
 // The next round's crates are as long as the spacing, so each needs a position to itself. A pinned
 // crate denies them one, and wastes the part of the spacing that it doesn't fill.
-pub fn Positions.waste(self, crates: [Crate]) -> Int {
+pub fn Positions.waste(self, rows: [Row]) -> Int {
   var total = 0
-  for crate in crates {
-    if @pins(crate) { total += @spacing - crate.size() }
+  for row in rows {
+    pinned = row.select(crate => @pins(crate)) else continue
+    total += pinned.count * @spacing - pinned.stock()
   }
 
   total
@@ -52,12 +54,12 @@ pub fn Positions.waste(self, crates: [Crate]) -> Int {
 
 // Chooses the half of the positions that wastes more. A tie goes to the shifted half, which is
 // what keeps first fit from a perfect score.
-pub fn next_positions(last: Positions, crates: [Crate]) -> Positions {
+pub fn next_positions(last: Positions, rows: [Row]) -> Positions {
   claim result.spacing == 2 * last.spacing
   claim result.offset == last.offset or result.offset == last.offset + last.spacing
 
   (unshifted, shifted) = last.halves()
-  if unshifted.waste(crates) > shifted.waste(crates) { unshifted } else { shifted }
+  if unshifted.waste(rows) > shifted.waste(rows) { unshifted } else { shifted }
 }
 
 // The adversary sends as many crates as its limit allows.

@@ -3,7 +3,7 @@ import ./level { Level, Preset }
 import ./plain
 
 fn expect_same(game: Game, model: plain.Game) {
-  expect game.floor.crates == model.floor.crates
+  expect game.floor.crates() == model.floor.crates
   expect game.floor.bytes == model.floor.bytes
   expect game.floor.stock == model.floor.stock() and game.floor.needed == model.floor.needed
   expect game.floor.arrivals == model.floor.arrivals

@@ -1,3 +1,5 @@
+import ./plain
+
 test "crates may touch each other and the walls, but not overlap them" {
   var floor = Floor.new(8)
   floor.place(2, 4)
@@ -70,5 +72,51 @@ test "the floor agrees with a plain model" (steps: List<Step>) {
       held = floor.crate_at(address).map(crate => (crate.number, floor.bytes[address]))
       expect held == model.get(address)
     }
+  }
+}
+
+test "a row is refused whole, for the lowest crate in its way" {
+  var floor = Floor.new(12)
+  floor.place(9, 1)
+  floor.place(6, 1)
+  expect floor.place(1, 2, count: 5) fails :overlaps(Crate { number: 1, at: 6, end: 7 })
+  expect floor.place(10, 1, count: 3) fails :off_the_floor
+  floor.place(0, 2, count: 3)
+  expect floor.crate_at(5) == Crate { number: 4, at: 4, end: 6 }
+}
+
+type Spot = Int where 0 <= it <= 40
+type Count = Int where 1 <= it <= 9
+type RowStep = fill(Spot, Width, Count) | thin(Bool)
+
+// Unlike a game, this puts small crates in the holes of other rows.
+test "a floor with rows on it agrees with the plain version" (steps: List<RowStep>) {
+  var floor = Floor.new(40), model = plain.Floor.new(40)
+  for step in steps {
+    match step {
+      :fill(start, size, most) => {
+        gap = floor.find_gap(size, start)
+        expect gap == model.find_gap(size, start)
+        at = gap else continue
+        count = min(most, (floor.gap_end(at) - at) / size)
+        expect count == most or model.find_gap((count + 1) * size, at) != at
+        floor.place(at, size, count)
+        for index in 0..count { model.place(at + index * size, size) }
+      }
+      :thin(keeps_first) => {
+        var staying = Set<Int>()
+        for row in floor.rows {
+          for index, crate in row.crates() {
+            if (index % 2 == 0) == keeps_first { staying.add(crate.number) }
+          }
+        }
+
+        floor.keep_only(crate => staying.has(crate.number))
+        model.keep_only(crate => staying.has(crate.number))
+      }
+    }
+
+    expect floor.crates() == model.crates and floor.bytes == model.bytes
+    for address in 0..40 { expect floor.crate_at(address) == model.crate_at(address) }
   }
 }

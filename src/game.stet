@@ -18,9 +18,12 @@ pub type Game {
   pub readonly phase: Phase,
 }
   // The adversary keeps to its limit, even counting the crates that are still to be placed.
-  claim @floor.stock + @waiting * @positions.spacing <= @level.stock_limit
-  claim @floor.stock <= @level.stock_limit
-  claim describes(@phase, @floor, @waiting, @positions.spacing)
+  tested claim @floor.stock + @waiting * @positions.spacing <= @level.stock_limit
+  tested claim @floor.stock <= @level.stock_limit
+  tested claim describes(@phase, @floor, @waiting, @positions.spacing)
+
+  // A row's crates are on consecutive positions, so the adversary keeps every other one.
+  tested claim every row in @floor.rows { row.count == 1 or row.stride() == @positions.spacing }
 
 pub fn Game.new(level: Level) -> Game uses nothing {
   floor = Floor.new(level.floor_size())
@@ -33,39 +36,39 @@ pub fn Game.crate_size(self) -> Size { @positions.spacing }
 
 pub fn Game.is_last_round(self) -> Bool { @round == @level.rounds }
 
-// Puts the next waiting crate down.
-pub fn Game.place(edit self, at: Int) fails Refusal uses nothing {
-  require @phase is :placing(_)
-  claim succeeds == (old @floor).has_room(at, old @crate_size())
-  claim if fails { identical(self, old self) }
-  claim if succeeds { @floor.is_after_placing(old @floor, at, old @crate_size()) }
-  claim if succeeds { @waiting == old @waiting - 1 }
-  claim @level == old @level and @positions == old @positions
+// Puts the next waiting crate down, or the next `count` of them end to end.
+pub fn Game.place(edit self, at: Int, count: Size = 1) fails Refusal uses nothing {
+  require @phase is :placing(_), 0 < count <= @waiting
+  tested claim succeeds == (old @floor).has_room(at, count * old @crate_size())
+  tested claim if fails { identical(self, old self) }
+  tested claim if succeeds {
+    @floor.is_after_placing(old @floor, at, old @crate_size(), count)
+  }
+
+  tested claim if succeeds { @waiting == old @waiting - count }
+  tested claim @level == old @level and @positions == old @positions
 
   :placing(lowest_gap) = @phase else panic("a crate is waiting")
-  @floor.place(at, @positions.spacing)
-  @waiting -= 1
+  @floor.place(at, @positions.spacing, count)
+  @waiting -= count
 
-  // Nothing leaves during a round, so no lower gap can have opened. Resuming the search is what
-  // makes a round take time in proportion to the floor, and not to the floor times the crates.
+  // Nothing leaves during a round, so no lower gap can have opened.
   @phase = phase_of(@floor, @waiting, @positions.spacing, lowest_gap)
 }
 
 // The positions that the adversary would choose if the round ended now.
-pub fn Game.next_positions(self) -> Positions {
-  adversary.next_positions(@positions, @floor.crates)
-}
+pub fn Game.next_positions(self) -> Positions { adversary.next_positions(@positions, @floor.rows) }
 
 // Takes the adversary's turn. After the last round, every crate ships out.
 pub fn Game.end_round(edit self) uses nothing {
   require @phase is :round_over
-  claim @level == old @level
-  claim @floor.bytes == old @floor.bytes and @floor.needed == old @floor.needed
-  claim if old @is_last_round() {
-    @phase is :finished and @floor.crates.is_empty()
+  tested claim @level == old @level
+  tested claim @floor.bytes == old @floor.bytes and @floor.needed == old @floor.needed
+  tested claim if old @is_last_round() {
+    @phase is :finished and @floor.rows.is_empty()
   } else {
     @crate_size() == 2 * old @crate_size()
-      and @floor.crates == (old @floor.crates).filter(crate => @positions.pins(crate))
+      and @floor.crates() == (old @floor).crates().filter(crate => @positions.pins(crate))
   }
 
   if @is_last_round() {
@@ -92,8 +95,9 @@ pub fn Game.score(self) -> Int? uses nothing {
 }
 
 fn phase_of(floor: Floor, waiting: Size, size: Size, search_from: Size) -> Phase {
-  proved require every at in 0..search_from { not floor.has_room(at, size) }
-  claim describes(result, floor, waiting, size)
+  tested claim if every at in 0..search_from { not floor.has_room(at, size) } {
+    describes(result, floor, waiting, size)
+  }
 
   if waiting == 0 { return :round_over }
   if floor.find_gap(size, search_from) is some(gap) { :placing(gap) } else { :jammed }

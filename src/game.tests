@@ -13,7 +13,7 @@ fn play(level: Level, moves: [Int]) -> Game {
 
 test "the shed, packed from the left" {
   after_first = play(Preset.shed.level, [0, 1, 2, 3, 4, 5, 6, 7])
-  expect after_first.floor.crates.map(crate => crate.at) == [1, 3, 5, 7]
+  expect after_first.floor.crates().map(crate => crate.at) == [1, 3, 5, 7]
   expect after_first.waiting == 2 and after_first.crate_size() == 2
   expect after_first.phase == :placing(8) and after_first.score() is none
 
@@ -142,9 +142,9 @@ test "a whole game, with illegal moves in it, agrees with the model and replays 
     moves.push(at)
     model.place(at)
     game.place(at)
-    expect game.floor.crates.sum(crate => crate.size()) <= stock_limit
+    expect game.floor.crates().sum(crate => crate.size()) <= stock_limit
     while game.phase is :round_over { game.end_round() }
-    expect game.floor.crates.map(crate => (Int(crate.at), Int(crate.size()))) == model.crates
+    expect game.floor.crates().map(crate => (Int(crate.at), Int(crate.size()))) == model.crates
   }
 
   if model.rounds_left > 0 {

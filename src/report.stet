@@ -35,9 +35,9 @@ pub fn first_fit_game(level: Level) -> Text {
   while game.score() is none {
     var row = [game.round, game.crate_size(), game.waiting].map(n => n.with_commas())
     first_fit.play_round(edit game)
-    crates_before = game.floor.crates.size
+    crates_before = game.floor.crate_count()
     game.end_round()
-    row.push((crates_before - game.floor.crates.size).with_commas())
+    row.push((crates_before - game.floor.crate_count()).with_commas())
     row.push(game.floor.needed.with_commas())
     rows.push(row)
   }

@@ -90,9 +90,9 @@ fn Session.status(self) -> Text {
 
 fn Session.shipment(self) -> Text {
   positions = @game.next_positions()
-  kept = @game.floor.crates.count(crate => positions.pins(crate))
+  kept = @game.floor.crates().count(crate => positions.pins(crate))
   "Round {@game.round} is over. The adversary picks {report.positions(positions)} (*), "
-    + "keeps {kept} and ships {@game.floor.crates.size - kept}.\n{@draw(:shipment(positions))}\n"
+    + "keeps {kept} and ships {@game.floor.crate_count() - kept}.\n{@draw(:shipment(positions))}\n"
 }
 
 // Shows how the adversary decides, which is what a player needs to know to beat first fit.
@@ -104,7 +104,7 @@ fn Session.scout(self) -> Text {
   (unshifted, shifted) = @game.positions.halves()
   var text = "Each crate that's kept wastes {bytes(shifted.spacing)}, less its own size.\n"
   for half in [unshifted, shifted] {
-    text.add("  Picking {report.positions(half)} wastes {bytes(half.waste(@game.floor.crates))}.\n")
+    text.add("  Picking {report.positions(half)} wastes {bytes(half.waste(@game.floor.rows))}.\n")
   }
 
   text
@@ -120,7 +120,7 @@ fn Session.draw(self, view: View) -> Text { picture.draw(@game.floor, view, @pal
 
 // Places a crate at each address, or none of them.
 fn place_all(edit game: Game, addresses: [Int]) fails Refused {
-  claim if fails { identical(game, old game) }
+  tested claim if fails { identical(game, old game) }
 
   check_waiting(game, addresses.size)
   var next = game

@@ -1,0 +1,52 @@
+// A row of crates, which lets the game treat millions of them as one value.
+import ./crate { Crate }
+
+// A row arrives as crates of one size that are put down end to end, and so have consecutive
+// numbers. Each shipment takes every other one, and `step` is then how far apart their numbers are.
+pub data Row { first: Crate, count: Size, step: Size } where count > 0 and step > 0
+
+pub fn Row.of(crate: Crate) -> Row { Row { first: crate, count: 1, step: 1 } }
+
+// The distance from the start of one crate to the start of the next.
+pub fn Row.stride(self) -> Size { @step * @first.size() }
+
+// The end of the last crate.
+pub fn Row.end(self) -> Size { @first.end + (@count - 1) * @stride() }
+
+// The bytes that the crates cover.
+pub fn Row.stock(self) -> Size { @count * @first.size() }
+
+// The length of each hole between two crates.
+pub fn Row.hole_size(self) -> Size { @stride() - @first.size() }
+
+pub fn Row.crate(self, index: Size) -> Crate {
+  require index < @count
+
+  shift = index * @stride()
+  Crate { number: @first.number + index * @step, at: @first.at + shift, end: @first.end + shift }
+}
+
+// This makes a record for each crate, so it's for small floors, claims and tests.
+pub fn Row.crates(self) -> List<Crate> { List.filled_by(@count, index => @crate(index)) }
+
+// The first crate that covers this address or lies beyond it.
+pub fn Row.next_crate(self, address: Int) -> Crate? {
+  if address < @first.end { return @first }
+  if address >= @end() { return none }
+  @crate((address - @first.end) / @stride() + 1)
+}
+
+// The crates that are wanted, if there are any. Only the first two are asked about, so `wanted` has
+// to treat every other crate of the row alike, as the adversary does.
+pub fn Row.select(self, wanted: fn(Crate) -> Bool) -> Row? {
+  if @count == 1 {
+    return if wanted(@first) { self } else { none }
+  }
+
+  match (wanted(@first), wanted(@crate(1))) {
+    (true, true) => self
+    (true, false) => Row { first: @first, count: (@count + 1) / 2, step: 2 * @step }
+    (false, true) => Row { first: @crate(1), count: @count / 2, step: 2 * @step }
+    (false, false) => none
+  }
+}
