@@ -1,5 +1,6 @@
 // The warehouse floor: a heap of real bytes, and the crates that stand on it.
-import ./crate { Crate, cargo_byte }
+import ./cargo
+import ./crate { Crate }
 import ./row { Row }
 
 pub type Floor {
@@ -12,7 +13,7 @@ pub type Floor {
   tested claim @needed <= @bytes.size
   tested claim every row in @rows { row.end() <= @needed }
   tested claim are_apart(crates_in(@rows))
-  tested claim every crate in crates_in(@rows) { holds_cargo(@bytes, crate) }
+  tested claim every row in @rows { cargo.holds_cargo(@bytes, row) }
   tested claim @stock == @rows.sum(row => row.stock())
 
 pub type Refusal = off_the_floor | overlaps(Crate)
@@ -37,7 +38,7 @@ pub fn Floor.place(edit self, at: Int, size: Size, count: Size = 1) fails Refusa
   if @next_crate(at) is some(other) and other.at < at + length { fail Refusal.overlaps(other) }
 
   row = Row { first: Crate { number: @arrivals, at, end: at + size }, count, step: 1 }
-  for index in 0..count { pack(edit @bytes, row.crate(index)) }
+  cargo.pack(edit @bytes, row)
   @rows.push(row)
   @stock += length
   @needed = max(@needed, at + length)
@@ -52,9 +53,7 @@ pub fn Floor.keep_only(edit self, stays: fn(Crate) -> Bool) {
   tested claim @stock <= old @stock
 
   for row in @rows.filter_map(row => row.select(crate => not stays(crate))) {
-    for index in 0..row.count {
-      if not is_intact(@bytes, row.crate(index)) { panic("a crate was damaged") }
-    }
+    if not cargo.is_intact(@bytes, row) { panic("a crate was damaged") }
   }
 
   @rows = @rows.filter_map(row => row.select(stays))
@@ -102,29 +101,6 @@ fn Floor.next_crate(self, address: Int) -> Crate? {
   @rows.filter_map(row => row.next_crate(address)).min_by(crate => crate.at)
 }
 
-fn pack(edit bytes: [u8], crate: Crate) {
-  require crate.end <= bytes.size
-  claim holds_cargo(bytes, crate)
-  claim every address in 0..bytes.size {
-    crate.covers(address) or bytes[address] == (old bytes)[address]
-  }
-
-  for address in crate.at..crate.end {
-    bytes[address] = cargo_byte(crate.number, address - crate.at)
-  }
-}
-
-fn is_intact(bytes: [u8], crate: Crate) -> Bool {
-  require crate.end <= bytes.size
-  claim result == holds_cargo(bytes, crate)
-
-  for address in crate.at..crate.end {
-    if bytes[address] != cargo_byte(crate.number, address - crate.at) { return false }
-  }
-
-  true
-}
-
 // The claims are written in these terms.
 
 // Whether a crate of this size may be put down here.
@@ -159,11 +135,5 @@ spec fn are_apart(crates: [Crate]) -> Bool {
     every j in 0..i {
       crates[i].end <= crates[j].at or crates[j].end <= crates[i].at
     }
-  }
-}
-
-spec fn holds_cargo(bytes: [u8], crate: Crate) -> Bool {
-  crate.end <= bytes.size and every address in crate.at..crate.end {
-    bytes[address] == cargo_byte(crate.number, address - crate.at)
   }
 }

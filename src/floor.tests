@@ -1,3 +1,4 @@
+import ./cargo { cargo_byte }
 import ./plain
 
 test "crates may touch each other and the walls, but not overlap them" {
@@ -26,15 +27,6 @@ test "the search finds the lowest gap that's long enough" {
   floor.place(4, 2)
   expect [1, 2, 3, 4, 5].map(size => floor.find_gap(size, 0)) == [0, 2, 6, 6, none]
   expect floor.find_gap(2, 3) == 6 and floor.find_gap(1, 10) is none
-}
-
-test "the inspection notices any damaged byte" {
-  crate = Crate { number: 7, at: 1, end: 5 }
-  var bytes = List.filled(6, u8(0))
-  pack(edit bytes, crate)
-  expect is_intact(bytes, crate)
-  bytes[each(1..5)] ^= 1
-  expect not is_intact(bytes, crate)
 }
 
 type Address = Int where -2 <= it <= 18

@@ -1,4 +1,4 @@
-import ./crate { cargo_byte }
+import ./cargo { cargo_byte }
 
 fn sample_floor() -> Floor {
   var floor = Floor.new(36)

@@ -1,7 +1,8 @@
 // The plain version of the floor and the game, which the tuned one is compared with. It keeps a
 // record for each crate and a flag for each byte, and does everything one byte at a time.
 import ./adversary { Positions }
-import ./crate { Crate, cargo_byte }
+import ./cargo { cargo_byte }
+import ./crate { Crate }
 import ./level { Level }
 
 pub data Floor {

@@ -1,0 +1,140 @@
+// The bytes that are packed in crates, and how a row of them is written and inspected.
+import ./row { Row }
+
+// Cargo is made in tiles, each of which has 256 bytes for each of 256 crates. Every tile is the
+// first one XORed with a byte of its own, its salt, so whole stretches can be done with vectors.
+const side = 256
+const first_tile: List<u8> = List.filled_by(side * side, i => hash(i / side + 1, i % side))
+
+// The byte that a crate arrives with at this offset. It's made from hashes, so that a write to the
+// wrong place is unlikely to put the right bytes there.
+pub fn cargo_byte(number: Size, offset: Size) -> u8 {
+  hash(number % side + 1, offset % side) ^ salt(number, offset)
+}
+
+// The first tile's salt is 0. That tile has all the cargo of any game that's played by hand.
+fn salt(number: Size, offset: Size) -> u8 { hash(number / side, offset / side) }
+
+fn hash(a: Size, b: Size) -> u8 {
+  seed = u64(a) *% 0x9e37_79b9_7f4a_7c15 +% u64(b)
+  mixed = seed *% 0xbf58_476d_1ce4_e5b9
+  u8(((mixed ^ (mixed >> 32)) *% 0x94d0_49bb_1331_11eb) >> 56)
+}
+
+// Writes the cargo of a row that has just arrived.
+pub fn pack(edit bytes: [u8], row: Row) {
+  require row.end() <= bytes.size, row.step == 1
+  tested claim holds_cargo(bytes, row)
+  tested claim every address in 0..bytes.size {
+    row.first.at <= address < row.end() or bytes[address] == (old bytes)[address]
+  }
+
+  pack_part(edit bytes[row.first.at..row.end()], row.first.at, row, Stencil.of(row))
+}
+
+// Whether every byte of every crate in the row is the one that it arrived with.
+pub fn is_intact(bytes: [u8], row: Row) -> Bool {
+  require row.end() <= bytes.size
+  tested claim result == holds_cargo(bytes, row)
+
+  is_part_intact(bytes[row.first.at..row.end()], row.first.at, row, Stencil.of(row))
+}
+
+// Here and below, `part` is some of the floor under a row, and `start` is its address.
+simd fn pack_part(edit part: [u8], start: Size, row: Row, stencil: Stencil?) {
+  if stencil is some(shape) {
+    each_group(start, part.size, row, (at, from, size, salt) => {
+      write(edit part[at..at + size], shape.cargo[from..from + size], salt)
+    })
+  } else {
+    each_stretch(start, part.size, row, (at, from, size, salt) => {
+      write(edit part[at..at + size], first_tile[from..from + size], salt)
+    })
+  }
+}
+
+simd fn is_part_intact(part: [u8], start: Size, row: Row, stencil: Stencil?) -> Bool {
+  var damage: u8 = 0
+  if stencil is some(shape) {
+    each_group(start, part.size, row, (at, from, size, salt) => {
+      (found, cargo, mask) =
+        (part[at..at + size], shape.cargo[from..from + size], shape.mask[from..from + size])
+      for i in 0..size { damage |= (found[i] ^ cargo[i] ^ salt) & mask[i] }
+    })
+  } else {
+    each_stretch(start, part.size, row, (at, from, size, salt) => {
+      (found, cargo) = (part[at..at + size], first_tile[from..from + size])
+      for i in 0..size { damage |= found[i] ^ cargo[i] ^ salt }
+    })
+  }
+
+  damage == 0
+}
+
+inline fn write(edit out: [u8], cargo: [u8], salt: u8) {
+  require out.size == cargo.size
+
+  for i in 0..out.size { out[i] = cargo[i] ^ salt }
+}
+
+// Visits the crates' bytes in a part, in stretches that are each in one crate and one tile. `visit`
+// gets a stretch's place in the part, its place in the first tile, its size and its salt.
+inline fn each_stretch(start: Size, length: Size, row: Row, visit: fn(Size, Size, Size, u8)) {
+  (size, stride, end) = (row.first.size(), row.stride(), start + length)
+  index = (start - row.first.at) / stride
+  var number = row.first.number + index * row.step, at = row.first.at + index * stride
+  while at < end {
+    var offset = max(start - at, 0)
+    last = min(size, end - at)
+    while offset < last {
+      count = min(side - offset % side, last - offset)
+      visit(at + offset - start, number % side * side + offset % side, count, salt(number, offset))
+      offset += count
+    }
+
+    number += row.step
+    at += stride
+  }
+}
+
+// A row of small crates that are close together is done 256 numbers at a time. `cargo` is the first
+// tile's crates laid end to end, and `mask` is all ones under those that are in the row.
+data Stencil { cargo: List<u8>, mask: List<u8> }
+
+const widest_stencil_stride = 128
+
+fn Stencil.of(row: Row) -> Stencil? {
+  if row.count < side or row.stride() > widest_stencil_stride or side % row.step != 0 {
+    return none
+  }
+
+  size = row.first.size()
+  var cargo = List<u8>(), mask = List<u8>()
+  for number in 0..side {
+    cargo.extend(first_tile[number * side..][..size])
+    mask.grow_by(size, if number % row.step == row.first.number % row.step { 0xff } else { 0 })
+  }
+
+  Stencil { cargo, mask }
+}
+
+// The same for a row that has a stencil. Here a stretch has all the crates from one tile, with the
+// holes between them, and its second place is in the stencil.
+inline fn each_group(start: Size, length: Size, row: Row, visit: fn(Size, Size, Size, u8)) {
+  group_size = side * row.first.size()
+  position = row.first.number * row.first.size() + start - row.first.at
+  var number = position / group_size * side, from = position % group_size, at = 0
+  while at < length {
+    count = min(group_size - from, length - at)
+    visit(at, from, count, salt(number, 0))
+    (number, from, at) = (number + side, 0, at + count)
+  }
+}
+
+pub spec fn holds_cargo(bytes: [u8], row: Row) -> Bool {
+  row.end() <= bytes.size and every crate in row.crates() {
+    every address in crate.at..crate.end {
+      bytes[address] == cargo_byte(crate.number, address - crate.at)
+    }
+  }
+}

@@ -1,0 +1,76 @@
+import ./crate { Crate }
+import ./plain
+
+fn variety(byte_at: fn(Size) -> u8) -> Int { Set.of(List.filled_by(256, byte_at)).size }
+
+test "cargo differs from crate to crate, and along a crate" {
+  (number, offset) = each((0, 0), (25_000_000, 0), (1000, 8_000_000))
+  apart = each(1, side, side * side)
+  expect variety(i => cargo_byte(number + i * apart, offset)) > 128
+  expect variety(i => cargo_byte(number, offset + i * apart)) > 128
+}
+
+fn new_row(number: Size, at: Size, size: Size, count: Size) -> Row {
+  Row { first: Crate { number, at, end: at + size }, count, step: 1 }
+}
+
+// The plain version's floor, with just this row on it and three bytes to spare.
+fn plain_bytes(row: Row) -> List<u8> {
+  var floor = plain.Floor.new(row.end() + 3)
+  for crate in row.crates() {
+    floor.arrivals = crate.number
+    floor.place(crate.at, crate.size())
+  }
+
+  floor.bytes
+}
+
+test "the inspection notices any damaged byte" {
+  row = new_row(number: 7, at: 1, size: 4, count: 1)
+  var bytes = List.filled(6, u8(0))
+  pack(edit bytes, row)
+  expect is_intact(bytes, row)
+  bytes[each(1..5)] ^= 1
+  expect not is_intact(bytes, row)
+}
+
+// These sizes and counts are on both sides of a vector's, a stencil's and a tile's limits.
+table Shape | size: Size | count: Size {
+  one_byte  | 1          | 1
+  few       | 3          | 255
+  bytes     | 1          | 700
+  pairs     | 2          | 256
+  odd       | 7          | 300
+  vectors   | 32         | 260
+  wide      | 129        | 9
+  tiles     | 256        | 5
+  long      | 1000       | 3
+}
+
+type Number = Int where 0 <= it < 1 << 25
+
+test "a row is packed as the plain version packs it" (shape: Shape, number: Number, at: u8) {
+  row = new_row(number, at, shape.size, shape.count)
+  var bytes = List.filled(row.end() + 3, u8(0))
+  pack(edit bytes, row)
+  expect bytes == plain_bytes(row)
+}
+
+type Step = Int where 1 <= it <= 4
+
+test "the inspection notices damage to a row's crates, and ignores its holes" (
+  shape: Shape,
+  number: Number,
+  step: Step,
+  spots: [u16; 3],
+  flip: u8,
+) {
+  row = Row { ..new_row(number, 5, shape.size, shape.count), step }
+  var bytes = plain_bytes(row)
+  expect is_intact(bytes, row)
+  for address in [4, 5, row.end() - 1, row.end()].list() + spots.map(spot => spot % bytes.size) {
+    bytes[address] ^= max(flip, 1)
+    expect is_intact(bytes, row) == not row.crates().any(crate => crate.covers(address))
+    bytes[address] ^= max(flip, 1)
+  }
+}
