@@ -1,4 +1,5 @@
 // The bytes that are packed in crates, and how a row of them is written and inspected.
+import parallel
 import ./row { Row }
 
 // Cargo is made in tiles, each of which has 256 bytes for each of 256 crates. Every tile is the
@@ -21,23 +22,63 @@ fn hash(a: Size, b: Size) -> u8 {
   u8(((mixed ^ (mixed >> 32)) *% 0x94d0_49bb_1331_11eb) >> 56)
 }
 
+const cache_line = 64
+
+// Large jobs are divided into parts, which the cores share. Tests ask for smaller parts.
+const huge_page = 1 << 21
+type PartSize = Int where 32 <= it <= huge_page
+
 // Writes the cargo of a row that has just arrived.
-pub fn pack(edit bytes: [u8], row: Row) {
+pub fn pack(edit bytes: [u8], row: Row, part_size: PartSize = huge_page) {
   require row.end() <= bytes.size, row.step == 1
   tested claim holds_cargo(bytes, row)
   tested claim every address in 0..bytes.size {
     row.first.at <= address < row.end() or bytes[address] == (old bytes)[address]
   }
 
-  pack_part(edit bytes[row.first.at..row.end()], row.first.at, row, Stencil.of(row))
+  // Most of the time goes to the kernel, which clears each page as it's first touched. A part may
+  // begin in the page where its neighbor ends, so it's written in blocks from the back. From the
+  // front, both cores would clear that page, and it would take half as long again.
+  (stencil, block_size) = (Stencil.of(row), part_size / 32)
+  bytes[row.first.at..row.end()].parallel_chunks(part_size, (offset, edit part) => {
+    for k in reverse 0..part.size.ceil_div(block_size) {
+      start = row.first.at + offset + k * block_size
+      pack_part(edit part.chunk_up_to(k, block_size), start, row, stencil)
+    }
+  })
 }
 
-// Whether every byte of every crate in the row is the one that it arrived with.
-pub fn is_intact(bytes: [u8], row: Row) -> Bool {
-  require row.end() <= bytes.size
-  tested claim result == holds_cargo(bytes, row)
+// Whether every byte of every crate in these rows is the one that it arrived with. With parts of
+// less than a megabyte, the runtime leaves some rounds to one core.
+pub fn are_intact(bytes: [u8], rows: [Row], part_size: PartSize = 1 << 20) -> Bool {
+  require rows.all(row => row.end() <= bytes.size)
+  tested claim result == every row in rows { holds_cargo(bytes, row) }
 
-  is_part_intact(bytes[row.first.at..row.end()], row.first.at, row, Stencil.of(row))
+  // The newest row goes first, while it's still in the cache.
+  var parts = List<Part>()
+  for index, row in reverse rows {
+    length = part_size * row.stride() / cost_per_crate(row)
+    for start in row.first.at..row.end() by length {
+      parts.push(Part { index, start, end: min(start + length, row.end()) })
+    }
+  }
+
+  stencils = rows.map(row => Stencil.of(row))
+  if rows.sum(row => row.count * cost_per_crate(row)) <= part_size {
+    parts.all(part => part.is_intact(bytes, rows, stencils))  // It isn't worth starting threads.
+  } else {
+    not parallel.map(parts, part => part.is_intact(bytes, rows, stencils)).has(false)
+  }
+}
+
+// Roughly how many bytes the processor fetches to inspect one of a row's crates.
+fn cost_per_crate(row: Row) -> Size { min(row.stride(), row.first.size() + 2 * cache_line) }
+
+// The addresses `start..end` of the row that has this index.
+data Part { index: Size, start: Size, end: Size }
+
+fn Part.is_intact(self, bytes: [u8], rows: [Row], stencils: [Stencil?]) -> Bool {
+  is_part_intact(bytes[@start..@end], @start, rows[@index], stencils[@index])
 }
 
 // Here and below, `part` is some of the floor under a row, and `start` is its address.

@@ -29,9 +29,9 @@ test "the inspection notices any damaged byte" {
   row = new_row(number: 7, at: 1, size: 4, count: 1)
   var bytes = List.filled(6, u8(0))
   pack(edit bytes, row)
-  expect is_intact(bytes, row)
+  expect are_intact(bytes, [row])
   bytes[each(1..5)] ^= 1
-  expect not is_intact(bytes, row)
+  expect not are_intact(bytes, [row])
 }
 
 // These sizes and counts are on both sides of a vector's, a stencil's and a tile's limits.
@@ -47,12 +47,18 @@ table Shape | size: Size | count: Size {
   long      | 1000       | 3
 }
 
+type SmallPart = Int where 32 <= it <= 20_000
 type Number = Int where 0 <= it < 1 << 25
 
-test "a row is packed as the plain version packs it" (shape: Shape, number: Number, at: u8) {
+test "a row is packed as the plain version packs it" (
+  shape: Shape,
+  number: Number,
+  at: u8,
+  part_size: SmallPart,
+) {
   row = new_row(number, at, shape.size, shape.count)
   var bytes = List.filled(row.end() + 3, u8(0))
-  pack(edit bytes, row)
+  pack(edit bytes, row, part_size)
   expect bytes == plain_bytes(row)
 }
 
@@ -64,13 +70,35 @@ test "the inspection notices damage to a row's crates, and ignores its holes" (
   step: Step,
   spots: [u16; 3],
   flip: u8,
+  part_size: SmallPart,
 ) {
   row = Row { ..new_row(number, 5, shape.size, shape.count), step }
   var bytes = plain_bytes(row)
-  expect is_intact(bytes, row)
+  expect are_intact(bytes, [row], part_size)
   for address in [4, 5, row.end() - 1, row.end()].list() + spots.map(spot => spot % bytes.size) {
     bytes[address] ^= max(flip, 1)
-    expect is_intact(bytes, row) == not row.crates().any(crate => crate.covers(address))
+    expect are_intact(bytes, [row], part_size)
+      == not row.crates().any(crate => crate.covers(address))
     bytes[address] ^= max(flip, 1)
+  }
+}
+
+test "an inspection that's shared among the cores misses no byte of any row" {
+  arrived = [new_row(0, 0, 1, 512), new_row(512, 512, 70, 4), new_row(516, 792, 300, 1)]
+  var bytes = List.filled(1092, u8(0))
+  for row in arrived { pack(edit bytes, row, part_size: 100) }
+  leaving = [
+    Row { ..arrived[0], count: 256, step: 2 },
+    Row { ..arrived[1], count: 2, step: 2 },
+    arrived[2],
+  ]
+  expect are_intact(bytes, leaving, part_size: 100)
+
+  crates = leaving.flat_map(row => row.crates())
+  for address in 0..bytes.size {
+    bytes[address] ^= 0x10
+    expect are_intact(bytes, leaving, part_size: 100)
+      == not crates.any(crate => crate.covers(address))
+    bytes[address] ^= 0x10
   }
 }

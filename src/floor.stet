@@ -52,9 +52,8 @@ pub fn Floor.keep_only(edit self, stays: fn(Crate) -> Bool) {
   tested claim @bytes == old @bytes and @needed == old @needed and @arrivals == old @arrivals
   tested claim @stock <= old @stock
 
-  for row in @rows.filter_map(row => row.select(crate => not stays(crate))) {
-    if not cargo.is_intact(@bytes, row) { panic("a crate was damaged") }
-  }
+  leaving = @rows.filter_map(row => row.select(crate => not stays(crate)))
+  if not cargo.are_intact(@bytes, leaving) { panic("a crate was damaged") }
 
   @rows = @rows.filter_map(row => row.select(stays))
   @stock = @rows.sum(row => row.stock())
