@@ -23,6 +23,7 @@ fn hash(a: Size, b: Size) -> u8 {
 }
 
 const cache_line = 64
+const page = 4096
 
 // Large jobs are divided into parts, which the cores share. Tests ask for smaller parts.
 const huge_page = 1 << 21
@@ -98,18 +99,27 @@ simd fn is_part_intact(part: [u8], start: Size, row: Row, stencil: Stencil?) -> 
   var damage: u8 = 0
   if stencil is some(shape) {
     each_group(start, part.size, row, (at, from, size, salt) => {
+      prefetch(part, at + page, size)
       (found, cargo, mask) =
         (part[at..at + size], shape.cargo[from..from + size], shape.mask[from..from + size])
       for i in 0..size { damage |= (found[i] ^ cargo[i] ^ salt) & mask[i] }
     })
   } else {
+    // This is about a page's worth of reading ahead, and leaves out the holes.
+    crates_ahead = page / max(row.first.size(), 2 * cache_line)
+    ahead = if crates_ahead > 0 { crates_ahead * row.stride() } else { page }
     each_stretch(start, part.size, row, (at, from, size, salt) => {
+      prefetch(part, at + ahead, size)
       (found, cargo) = (part[at..at + size], first_tile[from..from + size])
       for i in 0..size { damage |= found[i] ^ cargo[i] ^ salt }
     })
   }
 
   damage == 0
+}
+
+inline fn prefetch(part: [u8], at: Size, size: Size) {
+  for line in 0..size by cache_line { part.prefetch(at + line) }
 }
 
 inline fn write(edit out: [u8], cargo: [u8], salt: u8) {
@@ -129,7 +139,15 @@ inline fn each_stretch(start: Size, length: Size, row: Row, visit: fn(Size, Size
     last = min(size, end - at)
     while offset < last {
       count = min(side - offset % side, last - offset)
-      visit(at + offset - start, number % side * side + offset % side, count, salt(number, offset))
+      (place, from) = (at + offset - start, number % side * side + offset % side)
+
+      // The first call is inlined with a constant size, so its loops are unrolled.
+      if count == side {
+        visit(place, from, side, salt(number, offset))
+      } else {
+        visit(place, from, count, salt(number, offset))
+      }
+
       offset += count
     }
 
