@@ -45,6 +45,7 @@ table Shape | size: Size | count: Size {
   wide      | 129        | 9
   tiles     | 256        | 5
   long      | 1000       | 3
+  pages     | 4100       | 2
 }
 
 type SmallPart = Int where 32 <= it <= 20_000

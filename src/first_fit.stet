@@ -4,8 +4,8 @@ import ./game { Game }
 // Puts the waiting crate in the lowest gap that it fits, and returns that address.
 pub fn place(edit game: Game) -> Size uses nothing {
   require game.phase is :placing(_)
-  tested claim (old game).floor.is_lowest_gap(result, (old game).crate_size())
-  tested claim game.floor.is_after_placing((old game).floor, result, (old game).crate_size(), 1)
+  claim (old game).floor.is_lowest_gap(result, (old game).crate_size())
+  claim game.floor.is_after_placing((old game).floor, result, (old game).crate_size(), 1)
 
   :placing(gap) = game.phase else panic("a crate is waiting")
   game.place(gap) catch _ { panic("the lowest gap has room") }

@@ -1,7 +1,7 @@
 // The warehouse floor: a heap of real bytes, and the crates that stand on it.
 import ./cargo
 import ./crate { Crate }
-import ./row { Row }
+import ./row { Row, no_hole_fits }
 
 pub type Floor {
   pub readonly bytes: List<u8>,
@@ -10,17 +10,17 @@ pub type Floor {
   pub readonly needed: Size,     // the end of the furthest crate that there has ever been
   pub readonly arrivals: Size,
 }
-  tested claim @needed <= @bytes.size
-  tested claim every row in @rows { row.end() <= @needed }
-  tested claim are_apart(crates_in(@rows))
+  claim @needed <= @bytes.size
+  claim every row in @rows { row.end() <= @needed }
+  claim are_apart(@rows)
   tested claim every row in @rows { cargo.holds_cargo(@bytes, row) }
-  tested claim @stock == @rows.sum(row => row.stock())
+  claim @stock == @rows.sum(row => row.stock())
 
 pub type Refusal = off_the_floor | overlaps(Crate)
 
 pub fn Floor.new(size: Size) -> Floor {
-  tested claim result.bytes.size == size and result.rows.is_empty()
-  tested claim result.needed == 0 and result.arrivals == 0
+  claim result.bytes.size == size and result.rows.is_empty()
+  claim result.needed == 0 and result.arrivals == 0
 
   Floor { bytes: List.filled(size, u8(0)), rows: [], stock: 0, needed: 0, arrivals: 0 }
 }
@@ -29,9 +29,9 @@ pub fn Floor.new(size: Size) -> Floor {
 // the floor.
 pub fn Floor.place(edit self, at: Int, size: Size, count: Size = 1) fails Refusal {
   require size > 0, count > 0
-  tested claim succeeds == (old self).has_room(at, count * size)
-  tested claim if fails { identical(self, old self) }
-  tested claim if succeeds { @is_after_placing(old self, at, size, count) }
+  claim succeeds == (old self).has_room(at, count * size)
+  claim if fails { identical(self, old self) }
+  claim if succeeds { @is_after_placing(old self, at, size, count) }
 
   length = count * size
   if at < 0 or at > @bytes.size - length { fail Refusal.off_the_floor }
@@ -48,28 +48,67 @@ pub fn Floor.place(edit self, at: Int, size: Size, count: Size = 1) fails Refusa
 // Ships out the crates that don't stay, and inspects each at the door. As in a real heap, their
 // bytes are left behind until something overwrites them. `stays` has to suit `Row.select`.
 pub fn Floor.keep_only(edit self, stays: fn(Crate) -> Bool) {
-  tested claim @crates() == (old self).crates().filter(stays)
-  tested claim @bytes == old @bytes and @needed == old @needed and @arrivals == old @arrivals
-  tested claim @stock <= old @stock
+  tested claim if every row in old @rows {
+    every i in 2..row.count { stays(row.crate(i)) == stays(row.crate(i - 2)) }
+  } {
+    @crates() == (old self).crates().filter(stays)
+  }
+
+  claim @bytes == old @bytes and @needed == old @needed and @arrivals == old @arrivals
+  claim @stock <= old @stock
 
   leaving = @rows.filter_map(row => row.select(crate => not stays(crate)))
   if not cargo.are_intact(@bytes, leaving) { panic("a crate was damaged") }
 
-  @rows = @rows.filter_map(row => row.select(stays))
+  var staying = List<Row>()
+  for done, row in @rows {
+    invariant are_apart(staying) and every kept in staying { kept.end() <= @needed }
+    invariant staying.sum(kept => kept.stock()) <= @rows[..done].sum(earlier => earlier.stock())
+    invariant every kept in staying {
+      every later in done..@rows.size {
+        every address: Int { not (kept.covers(address) and @rows[later].covers(address)) }
+      }
+    }
+
+    if row.select(stays) is some(kept) { staying.push(kept) }
+  }
+
+  @rows = staying
   @stock = @rows.sum(row => row.stock())
 }
 
 // Returns the lowest address, from `start` on, that has room for a crate of this size.
 pub fn Floor.find_gap(self, size: Size, start: Size) -> Size? {
   require size > 0, start <= @bytes.size
-  tested claim if result is some(gap) { gap >= start and @has_room(gap, size) }
-  tested claim every at in start..(result else @bytes.size) { not @has_room(at, size) }
+  claim if result is some(gap) { gap >= start and @has_room(gap, size) }
+  claim every at in start..(result else @bytes.size) { not @has_room(at, size) }
 
   var gap = start
   while gap <= @bytes.size - size {
+    invariant gap >= start and every at in start..gap { not @has_room(at, size) }
+
     tried = gap
-    for row in @rows {
+    for done, row in @rows {
+      invariant gap >= tried and every at in start..gap { not @has_room(at, size) }
+      invariant if gap == tried {
+        every earlier in @rows[..done] {
+          every address in gap..gap + size { not earlier.covers(address) }
+        }
+      }
+
       if row.next_crate(gap) is some(other) and other.at < gap + size {
+        prove every at in gap..other.end { not @has_room(at, size) } by {
+          prove row.covers(max(at, other.at))
+        }
+
+        prove if row.hole_size() < size {
+          every at in gap..row.end() { not @has_room(at, size) }
+        } by {
+          prove every at in gap..row.end() { not @has_room(at, size) } by {
+            no_hole_fits(row, at, size)
+          }
+        }
+
         gap = if row.hole_size() < size { row.end() } else { other.end }
       }
     }
@@ -91,9 +130,7 @@ pub fn Floor.crate_at(self, address: Int) -> Crate? {
 pub fn Floor.crate_count(self) -> Size { @rows.sum(row => row.count) }
 
 // The crates, in the order that they arrived. Like `Row.crates`, it isn't for large floors.
-pub fn Floor.crates(self) -> List<Crate> { crates_in(@rows) }
-
-fn crates_in(rows: [Row]) -> List<Crate> { rows.flat_map(row => row.crates()) }
+pub fn Floor.crates(self) -> List<Crate> { @rows.flat_map(row => row.crates()) }
 
 // The lowest crate that covers this address or lies beyond it.
 fn Floor.next_crate(self, address: Int) -> Crate? {
@@ -104,9 +141,9 @@ fn Floor.next_crate(self, address: Int) -> Crate? {
 
 // Whether a crate of this size may be put down here.
 pub spec fn Floor.has_room(self, at: Int, size: Int) -> Bool {
-  0 <= at
-    and at + size <= @bytes.size
-    and every crate in @crates() { crate.end <= at or at + size <= crate.at }
+  0 <= at and at + size <= @bytes.size and every row in @rows {
+    every address in at..at + size { not row.covers(address) }
+  }
 }
 
 pub spec fn Floor.is_lowest_gap(self, gap: Int, size: Int) -> Bool {
@@ -129,10 +166,13 @@ pub spec fn Floor.is_after_placing(self, before: Floor, at: Int, size: Int, coun
     and @arrivals == before.arrivals + count
 }
 
-spec fn are_apart(crates: [Crate]) -> Bool {
-  every i in 0..crates.size {
-    every j in 0..i {
-      crates[i].end <= crates[j].at or crates[j].end <= crates[i].at
+// The crates of one row are apart already, since its stride is at least their size.
+spec fn are_apart(rows: [Row]) -> Bool {
+  every i in 0..rows.size {
+    every address in rows[i].first.at..rows[i].end() {
+      if rows[i].covers(address) {
+        every j in 0..i { not rows[j].covers(address) }
+      }
     }
   }
 }

@@ -18,9 +18,9 @@ pub type Game {
   pub readonly phase: Phase,
 }
   // The adversary keeps to its limit, even counting the crates that are still to be placed.
-  tested claim @floor.stock + @waiting * @positions.spacing <= @level.stock_limit
-  tested claim @floor.stock <= @level.stock_limit
-  tested claim describes(@phase, @floor, @waiting, @positions.spacing)
+  claim @floor.stock + @waiting * @positions.spacing <= @level.stock_limit
+  claim @floor.stock <= @level.stock_limit
+  claim describes(@phase, @floor, @waiting, @positions.spacing)
 
   // A row's crates are on consecutive positions, so the adversary keeps every other one.
   tested claim every row in @floor.rows { row.count == 1 or row.stride() == @positions.spacing }
@@ -39,14 +39,14 @@ pub fn Game.is_last_round(self) -> Bool { @round == @level.rounds }
 // Puts the next waiting crate down, or the next `count` of them end to end.
 pub fn Game.place(edit self, at: Int, count: Size = 1) fails Refusal uses nothing {
   require @phase is :placing(_), 0 < count <= @waiting
-  tested claim succeeds == (old @floor).has_room(at, count * old @crate_size())
-  tested claim if fails { identical(self, old self) }
-  tested claim if succeeds {
+  claim succeeds == (old @floor).has_room(at, count * old @crate_size())
+  claim if fails { identical(self, old self) }
+  claim if succeeds {
     @floor.is_after_placing(old @floor, at, old @crate_size(), count)
   }
 
-  tested claim if succeeds { @waiting == old @waiting - count }
-  tested claim @level == old @level and @positions == old @positions
+  claim if succeeds { @waiting == old @waiting - count }
+  claim @level == old @level and @positions == old @positions
 
   :placing(lowest_gap) = @phase else panic("a crate is waiting")
   @floor.place(at, @positions.spacing, count)
@@ -62,13 +62,16 @@ pub fn Game.next_positions(self) -> Positions { adversary.next_positions(@positi
 // Takes the adversary's turn. After the last round, every crate ships out.
 pub fn Game.end_round(edit self) uses nothing {
   require @phase is :round_over
-  tested claim @level == old @level
-  tested claim @floor.bytes == old @floor.bytes and @floor.needed == old @floor.needed
-  tested claim if old @is_last_round() {
+  claim @level == old @level
+  claim @floor.bytes == old @floor.bytes and @floor.needed == old @floor.needed
+  claim if old @is_last_round() {
     @phase is :finished and @floor.rows.is_empty()
   } else {
     @crate_size() == 2 * old @crate_size()
-      and @floor.crates() == (old @floor).crates().filter(crate => @positions.pins(crate))
+  }
+
+  tested claim if not old @is_last_round() {
+    @floor.crates() == (old @floor).crates().filter(crate => @positions.pins(crate))
   }
 
   if @is_last_round() {
@@ -95,9 +98,8 @@ pub fn Game.score(self) -> Int? uses nothing {
 }
 
 fn phase_of(floor: Floor, waiting: Size, size: Size, search_from: Size) -> Phase {
-  tested claim if every at in 0..search_from { not floor.has_room(at, size) } {
-    describes(result, floor, waiting, size)
-  }
+  proved require every at in 0..search_from { not floor.has_room(at, size) }
+  claim describes(result, floor, waiting, size)
 
   if waiting == 0 { return :round_over }
   if floor.find_gap(size, search_from) is some(gap) { :placing(gap) } else { :jammed }

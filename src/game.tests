@@ -1,7 +1,10 @@
 import random
 import ./level { Preset }
 
-fn play(level: Level, moves: [Int]) -> Game {
+// Generated calls try the game's tested claims through `play`, and a huge floor makes them slow.
+type SmallLevel = Level where it.stock_limit <= 64
+
+fn play(level: SmallLevel, moves: [Int]) -> Game {
   var game = Game.new(level)
   for at in moves {
     game.place(at)

@@ -3,7 +3,12 @@ import ./crate { Crate }
 
 // A row arrives as crates of one size that are put down end to end, and so have consecutive
 // numbers. Each shipment takes every other one, and `step` is then how far apart their numbers are.
-pub data Row { first: Crate, count: Size, step: Size } where count > 0 and step > 0
+// All of its addresses fit in a Size.
+pub data Row { first: Crate, count: Size, step: Size }
+  where count > 0
+    and step > 0
+    and step * (first.end - first.at) <= 1 << 56
+    and first.at + count * (step * (first.end - first.at)) <= 1 << 56
 
 pub fn Row.of(crate: Crate) -> Row { Row { first: crate, count: 1, step: 1 } }
 
@@ -21,6 +26,8 @@ pub fn Row.hole_size(self) -> Size { @stride() - @first.size() }
 
 pub fn Row.crate(self, index: Size) -> Crate {
   require index < @count
+  claim result.at == @first.at + index * @stride() and result.size() == @first.size()
+  claim every address in result.at..result.end { @covers(address) }
 
   shift = index * @stride()
   Crate { number: @first.number + index * @step, at: @first.at + shift, end: @first.end + shift }
@@ -31,6 +38,13 @@ pub fn Row.crates(self) -> List<Crate> { List.filled_by(@count, index => @crate(
 
 // The first crate that covers this address or lies beyond it.
 pub fn Row.next_crate(self, address: Int) -> Crate? {
+  claim (result is none) == (address >= @end())
+  claim if result is some(crate) {
+    crate.end > address
+      and (every inside in crate.at..crate.end { @covers(inside) })
+      and every before in address..crate.at { not @covers(before) }
+  }
+
   if address < @first.end { return @first }
   if address >= @end() { return none }
   @crate((address - @first.end) / @stride() + 1)
@@ -39,6 +53,13 @@ pub fn Row.next_crate(self, address: Int) -> Crate? {
 // The crates that are wanted, if there are any. Only the first two are asked about, so `wanted` has
 // to treat every other crate of the row alike, as the adversary does.
 pub fn Row.select(self, wanted: fn(Crate) -> Bool) -> Row? {
+  claim if result is some(row) { row.end() <= @end() and row.stock() <= @stock() }
+  claim if result is some(row) {
+    every address: Int {
+      if row.covers(address) { @covers(address) }
+    }
+  }
+
   if @count == 1 {
     return if wanted(@first) { self } else { none }
   }
@@ -49,4 +70,27 @@ pub fn Row.select(self, wanted: fn(Crate) -> Bool) -> Row? {
     (false, true) => Row { first: @crate(1), count: @count / 2, step: 2 * @step }
     (false, false) => none
   }
+}
+
+// Whether one of the row's crates is on this byte.
+pub spec fn Row.covers(self, address: Int) -> Bool {
+  @first.at <= address < @end() and (address - @first.at) % @stride() < @first.size()
+}
+
+// A crate that's longer than a row's holes can't stand anywhere along it.
+pub proof fn no_hole_fits(row: Row, at: Int, size: Int) {
+  require row.first.at < at + size, at < row.end(), row.hole_size() < size
+  claim any address in at..at + size { row.covers(address) }
+
+  // The next crate starts within a hole's length, and the two would share this byte.
+  from = max(at, row.first.at)
+  past = (from - row.first.at) % row.stride()
+  index = (from - row.first.at) / row.stride()
+  shared = if past < row.first.size() { from } else { from - past + row.stride() }
+  if past >= row.first.size() {
+    prove index < row.count - 1
+    index_splits(index + 1, 0, row.stride())
+  }
+
+  prove row.covers(shared)
 }

@@ -120,7 +120,7 @@ fn Session.draw(self, view: View) -> Text { picture.draw(@game.floor, view, @pal
 
 // Places a crate at each address, or none of them.
 fn place_all(edit game: Game, addresses: [Int]) fails Refused {
-  tested claim if fails { identical(game, old game) }
+  claim if fails { identical(game, old game) }
 
   check_waiting(game, addresses.size)
   var next = game
