@@ -62,6 +62,7 @@ pub fn Floor.keep_only(edit self, stays: fn(Crate) -> Bool) {
 
   var staying = List<Row>()
   for done, row in @rows {
+    // What stays is part of the rows that are done, so it can't meet any of the rest.
     invariant are_apart(staying) and every kept in staying { kept.end() <= @needed }
     invariant staying.sum(kept => kept.stock()) <= @rows[..done].sum(earlier => earlier.stock())
     invariant every kept in staying {
@@ -85,10 +86,9 @@ pub fn Floor.find_gap(self, size: Size, start: Size) -> Size? {
 
   var gap = start
   while gap <= @bytes.size - size {
-    invariant gap >= start and every at in start..gap { not @has_room(at, size) }
-
     tried = gap
     for done, row in @rows {
+      // No earlier address has room, and if the gap hasn't moved, no earlier row is in its way.
       invariant gap >= tried and every at in start..gap { not @has_room(at, size) }
       invariant if gap == tried {
         every earlier in @rows[..done] {
@@ -97,9 +97,7 @@ pub fn Floor.find_gap(self, size: Size, start: Size) -> Size? {
       }
 
       if row.next_crate(gap) is some(other) and other.at < gap + size {
-        prove every at in gap..other.end { not @has_room(at, size) } by {
-          prove row.covers(max(at, other.at))
-        }
+        prove every at in gap..other.end { not @has_room(at, size) }
 
         prove if row.hole_size() < size {
           every at in gap..row.end() { not @has_room(at, size) }

@@ -87,10 +87,7 @@ pub proof fn no_hole_fits(row: Row, at: Int, size: Int) {
   past = (from - row.first.at) % row.stride()
   index = (from - row.first.at) / row.stride()
   shared = if past < row.first.size() { from } else { from - past + row.stride() }
-  if past >= row.first.size() {
-    prove index < row.count - 1
-    index_splits(index + 1, 0, row.stride())
-  }
+  if past >= row.first.size() { prove index < row.count - 1 }
 
   prove row.covers(shared)
 }
