@@ -20,7 +20,7 @@ of 1000, but you needn't. If you leave no gap for the next crate, you're jammed,
     stet build -o tmp/warehouse
     tmp/warehouse play                          # the smallest level, by hand
     tmp/warehouse play hangar
-    tmp/warehouse auto                          # first fit plays the harbor, in under a second
+    tmp/warehouse auto                          # first fit plays the harbor, in a few milliseconds
     tmp/warehouse auto --stock 4096 --rounds 8  # a level of your own; `play` takes these too
     printf '0 1 2 3 4 5 6 7\n8 10\n12\n' | tmp/warehouse play   # replay some moves
 
@@ -39,18 +39,34 @@ of 1000, but you needn't. If you leave no gap for the next crate, you're jammed,
 | `peek` | see the floor's real bytes, in hex |
 | `look`, `help`, `quit` | draw the floor again, read the rules, or leave |
 
+## Speed
+The floor keeps its crates in rows, so the game's rules cost the same for a million crates as for
+one. What's left is writing each crate's bytes as it arrives and comparing them as it leaves, which
+is done with vectors, on all the cores. Nearly all of the memory is the floor that the game needed.
+
+| `auto` | Crates | On four cores | On one | Memory |
+|-|-:|-:|-:|-:|
+| `harbor` | 393,215 | 3 ms | 3 ms | 6 MB |
+| `--stock 16777216 --rounds 10` | 25,149,440 | 15 ms | 65 ms | 92 MB |
+| `--stock 16777216 --rounds 24` | 25,165,823 | 22 ms | 90 ms | 207 MB |
+
 ## What's proved
 These hold whenever a move returns. It isn't proved that the program never panics.
 - No two crates overlap, and none hangs off the floor.
-- A crate never moves, and holds the bytes that it arrived with for as long as it's on the floor.
-  Each is also inspected as it leaves, at run time.
+- Putting a crate down moves no other crate.
 - A crate is refused exactly when it would overlap another or hang off the floor. A refusal changes
   nothing in the game, even partway through a line of addresses.
 - The stock never exceeds the limit, even counting the crates that are waiting.
-- Between rounds the crate size doubles, and exactly the crates that cover a position stay.
-- First fit takes the lowest gap that fits, and a game is jammed only if there's no gap.
+- Between rounds the crate size doubles, and no byte of the floor changes. After the last round, the
+  floor is empty.
+- `fit` takes the lowest gap that fits, and a game is jammed only if there's no gap.
 
 ## What's only tested
+- A crate holds the bytes that it arrived with for as long as it's on the floor. Each is also
+  inspected as it leaves, at run time.
+- Between rounds, exactly the crates that cover a position stay, and they stay where they are.
+- `auto` fills a gap in one move, with the same result as placing its crates one at a time. It's
+  compared with a plain version in src/plain.tests, crate for crate and byte for byte.
 - The same moves earn the same score. The compiler also checks that no move uses the clock, random
   numbers or any other input.
 - The adversary picks the positions that waste more, and the score is as described. Whole games are

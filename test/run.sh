@@ -13,7 +13,7 @@ expect_text 'Floor needed: 2,490,368 bytes.'
 expect_text 'Score: 947 of 1000'
 timeout 10 "$PROGRAM" auto harbor | cmp - out
 
-# The largest game that the options allow takes a few seconds, and about 800 MB.
+# The largest game that the options allow takes a few hundredths of a second, and about 210 MB.
 timeout 120 "$PROGRAM" auto --stock 16777216 --rounds 24 > out
 expect_text 'All 25,165,823 crates left with their bytes intact.'
 expect_text 'Floor needed: 209,715,200 bytes.'
@@ -36,6 +36,9 @@ expect_sum '419514883 810' auto --stock 16777216 --rounds 10
 expect_sum '222395153 314' auto --stock 16777214 --rounds 1
 expect_sum '1683596376 425' auto --stock 9999992 --rounds 3
 expect_sum '2696753048 1464' auto --stock 12582912 --rounds 22
+
+# The number of cores makes no difference.
+STET_CORES=1 "$PROGRAM" auto --stock 12582912 --rounds 22 | cmp - out
 
 # `peek` shows the cargo of the most crates, and of the longest, that a player can see.
 printf 'fit 255\npeek\n' | expect_sum '4265167870 4811' play --stock 256 --rounds 1
