@@ -103,3 +103,25 @@ test "an inspection that's shared among the cores misses no byte of any row" {
     bytes[address] ^= 0x10
   }
 }
+
+// Counts the 2,000 other tiles whose cargo passes for a row's own, in the `size` bytes from `at`.
+fn tiles_that_pass(row: Row, at: Size, size: Size, other_byte: fn(Size, Size) -> u8) -> Int {
+  var bytes = plain_bytes(row), passed = 0
+  for tile in 1..=2000 {
+    for address in at..at + size { bytes[address] = other_byte(tile * side, address) }
+    if are_intact(bytes, [row]) { passed += 1 }
+  }
+
+  passed
+}
+
+// When a salt was one byte, about eight of these passed, however many bytes were overwritten.
+test "the inspection notices bytes that came from the same place in another tile" {
+  (at, size) = each((0, 256), (101, 8), (250, 3))
+  long = new_row(number: 300, at: 0, size: 256, count: 1)
+  expect tiles_that_pass(long, at, size, (shift, offset) => cargo_byte(300 + shift, offset)) == 0
+  expect tiles_that_pass(long, at, size, (shift, offset) => cargo_byte(300, offset + shift)) == 0
+
+  small = new_row(number: 512, at: 0, size: 1, count: 255)
+  expect tiles_that_pass(small, at, size, (shift, i) => cargo_byte(512 + shift + i, 0)) == 0
+}
