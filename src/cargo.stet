@@ -2,14 +2,25 @@
 part proofs/cargo
 
 import parallel
-import ./row { Row }
+import ./row { Row, divides, following_crate, same_crate }
 
 // Cargo is made in tiles, each of which has 256 bytes for each of 256 crates. Every tile is the
 // first one XORed with eight bytes of its own, its salt, so whole stretches can be done with
 // vectors. A byte's lane says which of the eight it takes.
 const side = 256
-const first_tile: List<u8> = List.filled_by(side * side, i => hash(i / side + 1, i % side))
-const tile_lanes: List<u8> = List.filled_by(side * side, i => lane(i / side, i % side))
+const first_tile: Tile = Tile.first()
+
+type Tile { cargo: List<u8>, lanes: List<u8> }
+  claim @cargo.size == side * side and @lanes.size == side * side
+  claim every i in 0..@cargo.size { @cargo[i] == hash(i / side + 1, i % side) }
+  claim every i in 0..@lanes.size { @lanes[i] == lane(i / side, i % side) }
+
+fn Tile.first() -> Tile {
+  Tile {
+    cargo: List.filled_by(side * side, i => hash(i / side + 1, i % side)),
+    lanes: List.filled_by(side * side, i => lane(i / side, i % side)),
+  }
+}
 
 type Salt = [u8; 8]
 
@@ -82,20 +93,17 @@ type PartSize = Int where 32 <= it <= huge_page
 // Writes the cargo of a row that has just arrived.
 pub fn pack(edit bytes: [u8], row: Row, part_size: PartSize = huge_page) {
   require row.end() <= bytes.size, row.step == 1
-  tested claim holds_cargo(bytes, row)
-  tested claim every address in 0..bytes.size {
+  claim holds_cargo(bytes, row)
+  claim every address in 0..bytes.size {
     row.first.at <= address < row.end() or bytes[address] == (old bytes)[address]
   }
 
-  // Most of the time goes to the kernel, which clears each page as it's first touched. A part may
-  // begin in the page where its neighbor ends, so it's written in blocks from the back. From the
-  // front, both cores would clear that page, and it would take half as long again.
-  (stencil, block_size) = (Stencil.of(row), part_size / 32)
-  bytes[row.first.at..row.end()].parallel_chunks(part_size, (offset, edit part) => {
-    for k in reverse 0..part.size.ceil_div(block_size) {
-      start = row.first.at + offset + k * block_size
-      pack_part(edit part.chunk_up_to(k, block_size), start, row, stencil)
-    }
+  stencil = Stencil.of(row)
+  edit span = bytes[row.first.at..row.end()]
+  span.parallel_chunks(part_size, (offset, edit part) => {
+    invariant every i in 0..min(offset, span.size) { is_right(span[i], row, row.first.at + i) }
+
+    pack_part(edit part, row.first.at + offset, row, stencil, part_size / 32)
   })
 }
 
@@ -133,26 +141,155 @@ fn Part.is_intact(self, bytes: [u8], rows: [Row], stencils: [Stencil?]) -> Bool 
 }
 
 // Here and below, `part` is some of the floor under a row, and `start` is its address.
-simd fn pack_part(edit part: [u8], start: Size, row: Row, stencil: Stencil?) {
-  if stencil is some(shape) {
-    each_group(start, part.size, row, (at, from, size, salt) => {
-      write(
-        edit part[at..at + size],
-        shape.cargo[from..from + size],
-        shape.lanes[from..from + size],
-        salt,
-      )
-    })
-  } else {
-    each_stretch(start, part.size, row, (at, from, size, salt) => {
-      write(
-        edit part[at..at + size],
-        first_tile[from..from + size],
-        tile_lanes[from..from + size],
-        salt,
-      )
-    })
+//
+// Most of the time goes to the kernel, which clears each page as it's first touched. A part may
+// begin in the page where its neighbor ends, so it's written in blocks from the back. From the
+// front, both cores would clear that page, and it would take half as long again.
+fn pack_part(edit part: [u8], start: Size, row: Row, stencil: Stencil?, block_size: Size) {
+  proved require is_under(row, start, part.size) and suits(stencil, row) and block_size > 0
+  claim holds_part(part, start, row)
+
+  var end = part.size
+  while end > 0 {
+    invariant end <= part.size
+    invariant every i in end..part.size { is_right(part[i], row, start + i) }
+
+    at = (end - 1) / block_size * block_size
+    if stencil is some(shape) {
+      pack_groups(edit part[at..end], start + at, row, shape)
+    } else {
+      pack_stretches(edit part[at..end], start + at, row)
+    }
+
+    end = at
   }
+}
+
+simd fn pack_stretches(edit part: [u8], start: Size, row: Row) {
+  proved require is_under(row, start, part.size)
+  claim holds_part(part, start, row)
+
+  var stretch = Stretch.first(start, row)
+  while stretch.at < part.size {
+    invariant stretch.is_placed(start, row)
+    invariant every i in 0..min(stretch.at, part.size) { is_right(part[i], row, start + i) }
+
+    (at, size) = (stretch.at, stretch.size(row, part.size))
+
+    // The first call is inlined with a constant size, so its loop is unrolled.
+    if size == side {
+      pack_stretch(edit part[at..at + side], start, row, stretch)
+    } else {
+      pack_stretch(edit part[at..at + size], start, row, stretch)
+    }
+
+    stretch = stretch.next(size, start, row)
+  }
+}
+
+inline fn pack_stretch(edit out: [u8], start: Size, row: Row, stretch: Stretch) {
+  proved require stretch.is_placed(start, row) and stretch.has_length(out.size, start, row)
+  claim holds_part(out, start + stretch.at, row)
+
+  from = stretch.place_in_tile()
+  proof stretch_cargo(stretch, out.size, start, row)
+  write(
+    edit out,
+    first_tile.cargo[from..from + out.size],
+    first_tile.lanes[from..from + out.size],
+    salt(stretch.number, stretch.offset),
+  )
+}
+
+simd fn pack_groups(edit part: [u8], start: Size, row: Row, stencil: Stencil) {
+  proved require is_under(row, start, part.size) and stencil.is_for(row)
+  claim holds_part(part, start, row)
+
+  var group = Group.first(start, row)
+  while group.at < part.size {
+    invariant group.is_placed(start, row)
+    invariant every i in 0..min(group.at, part.size) { is_right(part[i], row, start + i) }
+
+    size = group.size(row, part.size)
+    pack_group(edit part[group.at..group.at + size], start, row, stencil, group)
+    group = group.next(start, row)
+  }
+}
+
+inline fn pack_group(edit out: [u8], start: Size, row: Row, stencil: Stencil, group: Group) {
+  proved require stencil.is_for(row) and group.is_placed(start, row)
+  proved require group.has_length(out.size, start, row)
+  claim holds_part(out, start + group.at, row)
+
+  (from, to) = (group.from, group.from + out.size)
+  proof group_cargo(group, out.size, start, row, stencil)
+  write(edit out, stencil.cargo[from..to], stencil.lanes[from..to], salt(group.number, 0))
+}
+
+// A stretch is some bytes that are in one crate and one tile. It begins `at` bytes into a part, and
+// `offset` bytes into the crate that has this number.
+data Stretch { at: Size, number: Size, offset: Size }
+
+inline fn Stretch.first(start: Size, row: Row) -> Stretch {
+  proved require row.first.at <= start
+  claim result.is_placed(start, row)
+  claim every i in 0..result.at { not row.covers(start + i) }
+
+  (index, offset) = ((start - row.first.at) / row.stride(), (start - row.first.at) % row.stride())
+  Stretch { at: 0, number: row.first.number + index * row.step, offset }.next(0, start, row)
+}
+
+// A stretch runs to the end of its tile, its crate or the part.
+inline fn Stretch.size(self, row: Row, part_size: Size) -> Size {
+  min(side - @offset % side, min(row.first.size() - @offset, part_size - @at))
+}
+
+// The stretch that follows `size` bytes of this one, beyond any hole.
+inline fn Stretch.next(self, size: Size, start: Size, row: Row) -> Stretch {
+  proved require row.first.at <= start
+    and @number == row.number_at(start + @at)
+    and @offset == row.offset_at(start + @at)
+  proved require @offset + size <= row.stride()
+  claim result.is_placed(start, row) and result.at >= @at + size
+  claim every i in @at + size..result.at { not row.covers(start + i) }
+
+  if @offset + size < row.first.size() {
+    proof same_crate(row, start + @at, size)
+    return Stretch { at: @at + size, number: @number, offset: @offset + size }
+  }
+
+  proof following_crate(row, start + @at)
+  prove every i in @at + size..@at + row.stride() - @offset { not row.covers(start + i) } by {
+    same_crate(row, start + @at, i - @at)
+  }
+
+  Stretch { at: @at + row.stride() - @offset, number: @number + row.step, offset: 0 }
+}
+
+inline fn Stretch.place_in_tile(self) -> Size { @number % side * side + @offset % side }
+
+// A group is a stencil's worth of a row: the 256 numbers from `number` on, with any holes. It
+// begins `at` bytes into a part, and `from` bytes into the stencil.
+data Group { at: Size, number: Size, from: Size }
+
+inline fn Group.first(start: Size, row: Row) -> Group {
+  proved require row.first.at <= start
+  claim result.at == 0 and result.is_placed(start, row)
+
+  group_size = side * row.first.size()
+  position = row.first.number * row.first.size() + start - row.first.at
+  Group { at: 0, number: position / group_size * side, from: position % group_size }
+}
+
+inline fn Group.size(self, row: Row, part_size: Size) -> Size {
+  min(side * row.first.size() - @from, part_size - @at)
+}
+
+inline fn Group.next(self, start: Size, row: Row) -> Group {
+  proved require @is_placed(start, row)
+  claim result.is_placed(start, row) and result.at == @at + side * row.first.size() - @from
+
+  Group { at: @at + side * row.first.size() - @from, number: @number + side, from: 0 }
 }
 
 simd fn is_part_intact(part: [u8], start: Size, row: Row, stencil: Stencil?) -> Bool {
@@ -173,8 +310,8 @@ simd fn is_part_intact(part: [u8], start: Size, row: Row, stencil: Stencil?) -> 
     ahead = if crates_ahead > 0 { crates_ahead * row.stride() } else { page }
     each_stretch(start, part.size, row, (at, from, size, salt) => {
       prefetch(part, at + ahead, size)
-      (found, cargo) = (part[at..at + size], first_tile[from..from + size])
-      lanes = tile_lanes[from..from + size]
+      (found, cargo) = (part[at..at + size], first_tile.cargo[from..from + size])
+      lanes = first_tile.lanes[from..from + size]
       for i in 0..size { damage |= found[i] ^ salted(cargo[i], lanes[i], salt) }
     })
   }
@@ -188,6 +325,7 @@ inline fn prefetch(part: [u8], at: Size, size: Size) {
 
 inline fn write(edit out: [u8], cargo: [u8], lanes: [u8], salt: Salt) {
   require out.size == cargo.size, out.size == lanes.size
+  claim every i in 0..out.size { out[i] == salted(cargo[i], lanes[i], salt) }
 
   for i in 0..out.size { out[i] = salted(cargo[i], lanes[i], salt) }
 }
@@ -227,6 +365,8 @@ data Stencil { cargo: List<u8>, lanes: List<u8>, mask: List<u8> }
 const widest_stencil_stride = 128
 
 fn Stencil.of(row: Row) -> Stencil? {
+  claim suits(result, row)
+
   if row.count < side or row.stride() > widest_stencil_stride or side % row.step != 0 {
     return none
   }
@@ -234,8 +374,26 @@ fn Stencil.of(row: Row) -> Stencil? {
   size = row.first.size()
   var cargo = List<u8>(), lanes = List<u8>(), mask = List<u8>()
   for number in 0..side {
-    cargo.extend(first_tile[number * side..][..size])
-    lanes.extend(tile_lanes[number * side..][..size])
+    invariant cargo.size == number * size and lanes.size == cargo.size and mask.size == cargo.size
+    invariant every j in 0..cargo.size { cargo[j] == tile_byte(j / size, j % size) }
+    invariant every j in 0..cargo.size { lanes[j] == (j / size + j % size) % 8 }
+    invariant every j in 0..cargo.size { mask[j] == mask_byte(row, j / size) }
+
+    prove every j in number * size..number * size + size {
+      j / size == number and j % size == j - number * size
+    } by {
+      divides(j, size, number, j - number * size)
+    }
+
+    prove every offset in 0..size {
+      first_tile.cargo[number * side + offset] == tile_byte(number, offset)
+        and first_tile.lanes[number * side + offset] == (number + offset) % 8
+    } by {
+      tile_entry(number, offset)
+    }
+
+    cargo.extend(first_tile.cargo[number * side..][..size])
+    lanes.extend(first_tile.lanes[number * side..][..size])
     mask.grow_by(size, if number % row.step == row.first.number % row.step { 0xff } else { 0 })
   }
 
@@ -255,10 +413,20 @@ inline fn each_group(start: Size, length: Size, row: Row, visit: fn(Size, Size, 
   }
 }
 
+// Whether each byte that a row's crates cover is the one that its crate arrived with.
 pub spec fn holds_cargo(bytes: [u8], row: Row) -> Bool {
-  row.end() <= bytes.size and every crate in row.crates() {
-    every address in crate.at..crate.end {
-      bytes[address] == cargo_byte(crate.number, address - crate.at)
-    }
-  }
+  row.end() <= bytes.size
+    and every address in row.first.at..row.end() { is_right(bytes[address], row, address) }
+}
+
+// Whether this byte may be at this address. In a hole, any may.
+pub spec fn is_right(byte: u8, row: Row, address: Int) -> Bool {
+  opaque
+  not row.covers(address) or byte == cargo_at(row.number_at(address), row.offset_at(address))
+}
+
+// This is `cargo_byte`, for a proof's numbers.
+pub spec fn cargo_at(number: Int, offset: Int) -> u8 {
+  opaque
+  if 0 <= number <= 1 << 56 and 0 <= offset <= 1 << 56 { cargo_byte(number, offset) } else { 0 }
 }

@@ -3,12 +3,13 @@ import ./crate { Crate }
 
 // A row arrives as crates of one size that are put down end to end, and so have consecutive
 // numbers. Each shipment takes every other one, and `step` is then how far apart their numbers are.
-// All of its addresses fit in a Size.
+// All of its addresses and numbers fit in a Size.
 pub data Row { first: Crate, count: Size, step: Size }
   where count > 0
     and step > 0
     and step * (first.end - first.at) <= 1 << 56
     and first.at + count * (step * (first.end - first.at)) <= 1 << 56
+    and first.number + (count - 1) * step <= 1 << 56
 
 pub fn Row.of(crate: Crate) -> Row { Row { first: crate, count: 1, step: 1 } }
 
@@ -74,7 +75,39 @@ pub fn Row.select(self, wanted: fn(Crate) -> Bool) -> Row? {
 
 // Whether one of the row's crates is on this byte.
 pub spec fn Row.covers(self, address: Int) -> Bool {
-  @first.at <= address < @end() and (address - @first.at) % @stride() < @first.size()
+  @first.at <= address < @end() and @offset_at(address) < @first.size()
+}
+
+// The number of the last crate that starts at or before this address, and how far before.
+pub spec fn Row.number_at(self, address: Int) -> Int {
+  @first.number + (address - @first.at) / @stride() * @step
+}
+
+pub spec fn Row.offset_at(self, address: Int) -> Int { (address - @first.at) % @stride() }
+
+// An address is in the same crate, or the hole after it, until the next crate starts.
+pub proof fn same_crate(row: Row, address: Int, distance: Int) {
+  require row.first.at <= address, 0 <= distance, row.offset_at(address) + distance < row.stride()
+  claim row.number_at(address + distance) == row.number_at(address)
+  claim row.offset_at(address + distance) == row.offset_at(address) + distance
+
+  index = (address - row.first.at) / row.stride()
+  divides(address + distance - row.first.at, row.stride(), index, row.offset_at(address) + distance)
+}
+
+pub proof fn following_crate(row: Row, address: Int) {
+  require row.first.at <= address
+
+  spec next = address - row.offset_at(address) + row.stride()
+  claim row.number_at(next) == row.number_at(address) + row.step and row.offset_at(next) == 0
+
+  divides(next - row.first.at, row.stride(), (address - row.first.at) / row.stride() + 1, 0)
+}
+
+// A division has only one quotient and remainder.
+pub proof fn divides(n: Int, divisor: Int, quotient: Int, rest: Int) {
+  require n >= 0, 0 <= rest < divisor, n == quotient * divisor + rest
+  claim n / divisor == quotient and n % divisor == rest
 }
 
 // A crate that's longer than a row's holes can't stand anywhere along it.
