@@ -111,23 +111,49 @@ pub fn pack(edit bytes: [u8], row: Row, part_size: PartSize = huge_page) {
 // less than a megabyte, the runtime leaves some rounds to one core.
 pub fn are_intact(bytes: [u8], rows: [Row], part_size: PartSize = 1 << 20) -> Bool {
   require rows.all(row => row.end() <= bytes.size)
-  tested claim result == every row in rows { holds_cargo(bytes, row) }
+  claim result == every row in rows { holds_cargo(bytes, row) }
 
-  // The newest row goes first, while it's still in the cache.
-  var parts = List<Part>()
-  for index, row in reverse rows {
-    length = part_size * row.stride() / cost_per_crate(row)
-    for start in row.first.at..row.end() by length {
-      parts.push(Part { index, start, end: min(start + length, row.end()) })
-    }
-  }
-
+  parts = parts_of(rows, part_size)
   stencils = rows.map(row => Stencil.of(row))
+  proof parts_add_up(bytes, rows, parts)
   if rows.sum(row => row.count * cost_per_crate(row)) <= part_size {
     parts.all(part => part.is_intact(bytes, rows, stencils))  // It isn't worth starting threads.
   } else {
     not parallel.map(parts, part => part.is_intact(bytes, rows, stencils)).has(false)
   }
+}
+
+// The newest row goes first, while it's still in the cache.
+fn parts_of(rows: [Row], part_size: PartSize) -> List<Part> {
+  claim every part in result { part.is_in(rows) }
+  claim every index in 0..rows.size {
+    spans(result, index, rows[index].first.at, rows[index].end())
+  }
+
+  var parts = List<Part>()
+  for index, row in reverse rows {
+    invariant every part in parts { part.is_in(rows) }
+    invariant every done in index..rows.size {
+      spans(parts, done, rows[done].first.at, rows[done].end())
+    }
+
+    length = part_size * row.stride() / cost_per_crate(row)
+    var start = row.first.at
+    while start < row.end() {
+      invariant row.first.at <= start and every part in parts { part.is_in(rows) }
+      invariant every done in index + 1..rows.size {
+        spans(parts, done, rows[done].first.at, rows[done].end())
+      }
+
+      invariant spans(parts, index, row.first.at, start)
+
+      end = min(start + length, row.end())
+      parts.push(Part { index, start, end })
+      start = end
+    }
+  }
+
+  parts
 }
 
 // Roughly how many bytes the processor fetches to inspect one of a row's crates.
@@ -137,7 +163,17 @@ fn cost_per_crate(row: Row) -> Size { min(row.stride(), row.first.size() + 2 * c
 data Part { index: Size, start: Size, end: Size }
 
 fn Part.is_intact(self, bytes: [u8], rows: [Row], stencils: [Stencil?]) -> Bool {
-  is_part_intact(bytes[@start..@end], @start, rows[@index], stencils[@index])
+  proved require @is_in(rows)
+    and stencils.size == rows.size
+    and suits(stencils[@index], rows[@index])
+  claim result == @holds(bytes, rows)
+
+  (part, row) = (bytes[@start..@end], rows[@index])
+  if stencils[@index] is some(stencil) {
+    are_groups_intact(part, @start, row, stencil)
+  } else {
+    are_stretches_intact(part, @start, row)
+  }
 }
 
 // Here and below, `part` is some of the floor under a row, and `start` is its address.
@@ -226,6 +262,89 @@ inline fn pack_group(edit out: [u8], start: Size, row: Row, stencil: Stencil, gr
   write(edit out, stencil.cargo[from..to], stencil.lanes[from..to], salt(group.number, 0))
 }
 
+simd fn are_stretches_intact(part: [u8], start: Size, row: Row) -> Bool {
+  proved require is_under(row, start, part.size)
+  claim result == holds_part(part, start, row)
+
+  // This is about a page's worth of reading ahead, and leaves out the holes.
+  crates_ahead = page / max(row.first.size(), 2 * cache_line)
+  ahead = if crates_ahead > 0 { crates_ahead * row.stride() } else { page }
+
+  var stretch = Stretch.first(start, row)
+  while stretch.at < part.size {
+    invariant stretch.is_placed(start, row)
+    invariant every i in 0..min(stretch.at, part.size) { is_right(part[i], row, start + i) }
+
+    (at, size) = (stretch.at, stretch.size(row, part.size))
+    is_intact = if size == side {
+      prefetch(part, at + ahead, side)
+      is_stretch_intact(part[at..at + side], start, row, stretch)
+    } else {
+      prefetch(part, at + ahead, size)
+      is_stretch_intact(part[at..at + size], start, row, stretch)
+    }
+
+    if not is_intact { return false }
+    stretch = stretch.next(size, start, row)
+  }
+
+  true
+}
+
+inline fn is_stretch_intact(found: [u8], start: Size, row: Row, stretch: Stretch) -> Bool {
+  proved require stretch.is_placed(start, row) and stretch.has_length(found.size, start, row)
+  claim result == holds_part(found, start + stretch.at, row)
+
+  (from, to) = (stretch.place_in_tile(), stretch.place_in_tile() + found.size)
+  proof stretch_cargo(stretch, found.size, start, row)
+  matches(
+    found,
+    first_tile.cargo[from..to],
+    first_tile.lanes[from..to],
+    salt(stretch.number, stretch.offset),
+  )
+}
+
+simd fn are_groups_intact(part: [u8], start: Size, row: Row, stencil: Stencil) -> Bool {
+  proved require is_under(row, start, part.size) and stencil.is_for(row)
+  claim result == holds_part(part, start, row)
+
+  var group = Group.first(start, row)
+  while group.at < part.size {
+    invariant group.is_placed(start, row)
+    invariant every i in 0..min(group.at, part.size) { is_right(part[i], row, start + i) }
+
+    (at, size) = (group.at, group.size(row, part.size))
+    prefetch(part, at + page, size)
+    if not is_group_intact(part[at..at + size], start, row, stencil, group) { return false }
+    group = group.next(start, row)
+  }
+
+  true
+}
+
+inline fn is_group_intact(
+  found: [u8],
+  start: Size,
+  row: Row,
+  stencil: Stencil,
+  group: Group,
+) -> Bool {
+  proved require stencil.is_for(row) and group.is_placed(start, row)
+  proved require group.has_length(found.size, start, row)
+  claim result == holds_part(found, start + group.at, row)
+
+  (from, to) = (group.from, group.from + found.size)
+  proof group_cargo(group, found.size, start, row, stencil)
+  matches_under(
+    stencil.mask[from..to],
+    found,
+    stencil.cargo[from..to],
+    stencil.lanes[from..to],
+    salt(group.number, 0),
+  )
+}
+
 // A stretch is some bytes that are in one crate and one tile. It begins `at` bytes into a part, and
 // `offset` bytes into the crate that has this number.
 data Stretch { at: Size, number: Size, offset: Size }
@@ -292,33 +411,6 @@ inline fn Group.next(self, start: Size, row: Row) -> Group {
   Group { at: @at + side * row.first.size() - @from, number: @number + side, from: 0 }
 }
 
-simd fn is_part_intact(part: [u8], start: Size, row: Row, stencil: Stencil?) -> Bool {
-  var damage: u8 = 0
-  if stencil is some(shape) {
-    each_group(start, part.size, row, (at, from, size, salt) => {
-      prefetch(part, at + page, size)
-      (found, cargo, mask) =
-        (part[at..at + size], shape.cargo[from..from + size], shape.mask[from..from + size])
-      lanes = shape.lanes[from..from + size]
-      for i in 0..size {
-        damage |= (found[i] ^ salted(cargo[i], lanes[i], salt)) & mask[i]
-      }
-    })
-  } else {
-    // This is about a page's worth of reading ahead, and leaves out the holes.
-    crates_ahead = page / max(row.first.size(), 2 * cache_line)
-    ahead = if crates_ahead > 0 { crates_ahead * row.stride() } else { page }
-    each_stretch(start, part.size, row, (at, from, size, salt) => {
-      prefetch(part, at + ahead, size)
-      (found, cargo) = (part[at..at + size], first_tile.cargo[from..from + size])
-      lanes = first_tile.lanes[from..from + size]
-      for i in 0..size { damage |= found[i] ^ salted(cargo[i], lanes[i], salt) }
-    })
-  }
-
-  damage == 0
-}
-
 inline fn prefetch(part: [u8], at: Size, size: Size) {
   for line in 0..size by cache_line { part.prefetch(at + line) }
 }
@@ -330,32 +422,36 @@ inline fn write(edit out: [u8], cargo: [u8], lanes: [u8], salt: Salt) {
   for i in 0..out.size { out[i] = salted(cargo[i], lanes[i], salt) }
 }
 
-// Visits the crates' bytes in a part, in stretches that are each in one crate and one tile. `visit`
-// gets a stretch's place in the part, its place in the first tile, its size and its salt.
-inline fn each_stretch(start: Size, length: Size, row: Row, visit: fn(Size, Size, Size, Salt)) {
-  (size, stride, end) = (row.first.size(), row.stride(), start + length)
-  index = (start - row.first.at) / stride
-  var number = row.first.number + index * row.step, at = row.first.at + index * stride
-  while at < end {
-    var offset = max(start - at, 0)
-    last = min(size, end - at)
-    while offset < last {
-      count = min(side - offset % side, last - offset)
-      (place, from) = (at + offset - start, number % side * side + offset % side)
+inline fn matches(found: [u8], cargo: [u8], lanes: [u8], salt: Salt) -> Bool {
+  require found.size == cargo.size, found.size == lanes.size
+  claim result == every i in 0..found.size { found[i] == salted(cargo[i], lanes[i], salt) }
 
-      // The first call is inlined with a constant size, so its loops are unrolled.
-      if count == side {
-        visit(place, from, side, salt(number, offset))
-      } else {
-        visit(place, from, count, salt(number, offset))
-      }
+  var damage: u8 = 0
+  for i in 0..found.size {
+    invariant (damage == 0) == every k in 0..i { found[k] == salted(cargo[k], lanes[k], salt) }
 
-      offset += count
-    }
-
-    number += row.step
-    at += stride
+    damage |= found[i] ^ salted(cargo[i], lanes[i], salt)
   }
+
+  damage == 0
+}
+
+// The same, leaving out the bytes where the mask is 0.
+inline fn matches_under(mask: [u8], found: [u8], cargo: [u8], lanes: [u8], salt: Salt) -> Bool {
+  require found.size == cargo.size, found.size == lanes.size, found.size == mask.size
+  proved require every i in 0..mask.size { mask[i] == 0 or mask[i] == 0xff }
+  claim result
+    == every i in 0..found.size { mask[i] == 0 or found[i] == salted(cargo[i], lanes[i], salt) }
+
+  var damage: u8 = 0
+  for i in 0..found.size {
+    invariant (damage == 0)
+      == every k in 0..i { mask[k] == 0 or found[k] == salted(cargo[k], lanes[k], salt) }
+
+    damage |= (found[i] ^ salted(cargo[i], lanes[i], salt)) & mask[i]
+  }
+
+  damage == 0
 }
 
 // A row of small crates that are close together is done 256 numbers at a time. `cargo` is the first
@@ -398,19 +494,6 @@ fn Stencil.of(row: Row) -> Stencil? {
   }
 
   Stencil { cargo, lanes, mask }
-}
-
-// The same for a row that has a stencil. Here a stretch has all the crates from one tile, with the
-// holes between them, and its second place is in the stencil.
-inline fn each_group(start: Size, length: Size, row: Row, visit: fn(Size, Size, Size, Salt)) {
-  group_size = side * row.first.size()
-  position = row.first.number * row.first.size() + start - row.first.at
-  var number = position / group_size * side, from = position % group_size, at = 0
-  while at < length {
-    count = min(group_size - from, length - at)
-    visit(at, from, count, salt(number, 0))
-    (number, from, at) = (number + side, 0, at + count)
-  }
 }
 
 // Whether each byte that a row's crates cover is the one that its crate arrived with.

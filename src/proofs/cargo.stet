@@ -228,3 +228,31 @@ proof fn group_entry(number: Size, nth: Int, offset: Int) {
   prove tile_id(number + nth, offset) == tile_id(number, 0)
   prove lane(number + nth, offset) == (nth + offset) % 8
 }
+
+spec fn Part.is_in(self, rows: [Row]) -> Bool {
+  @index < rows.size and rows[@index].first.at <= @start <= @end <= rows[@index].end()
+}
+
+spec fn Part.holds(self, bytes: [u8], rows: [Row]) -> Bool {
+  @index < rows.size
+    and @end <= bytes.size
+    and every address in @start..@end { is_right(bytes[address], rows[@index], address) }
+}
+
+// Whether each of these addresses is in some part of the row that has this index.
+spec fn spans(parts: [Part], index: Int, from: Int, to: Int) -> Bool {
+  every address in from..to {
+    any part in parts { part.index == index and part.start <= address < part.end }
+  }
+}
+
+proof fn parts_add_up(bytes: [u8], rows: [Row], parts: [Part]) {
+  require every row in rows { row.end() <= bytes.size }
+  require every part in parts { part.is_in(rows) }
+  require every index in 0..rows.size {
+    spans(parts, index, rows[index].first.at, rows[index].end())
+  }
+
+  claim (every part in parts { part.holds(bytes, rows) })
+    == every row in rows { holds_cargo(bytes, row) }
+}
