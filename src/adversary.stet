@@ -1,6 +1,6 @@
 // Robson's adversary: how many crates it sends, and which it keeps between rounds.
 import ./crate { Crate }
-import ./row { Row }
+import ./row { Row, divides }
 
 // The evenly spaced addresses offset, offset + spacing, offset + 2 * spacing and so on.
 pub data Positions { spacing: Size, offset: Size } where offset < spacing
@@ -43,8 +43,11 @@ pub fn Positions.halves(self) -> (Positions, Positions) {
 // The next round's crates are as long as the spacing, so each needs a position to itself. A pinned
 // crate denies them one, and wastes the part of the spacing that it doesn't fill.
 pub fn Positions.waste(self, rows: [Row]) -> Int {
+  proved require every row in rows { row.count == 1 or 2 * row.stride() == @spacing }
+
   var total = 0
   for row in rows {
+    proof pins_alternate(self, row)
     pinned = row.select(crate => @pins(crate)) else continue
     total += pinned.count * @spacing - pinned.stock()
   }
@@ -55,6 +58,7 @@ pub fn Positions.waste(self, rows: [Row]) -> Int {
 // Chooses the half of the positions that wastes more. A tie goes to the shifted half, which is
 // what keeps first fit from a perfect score.
 pub fn next_positions(last: Positions, rows: [Row]) -> Positions {
+  proved require every row in rows { row.count == 1 or row.stride() == last.spacing }
   claim result.spacing == 2 * last.spacing
   claim result.offset == last.offset or result.offset == last.offset + last.spacing
 
@@ -68,4 +72,41 @@ pub fn crates_to_send(stock_limit: Size, stock: Size, crate_size: Size) -> Size 
   claim stock + result * crate_size <= stock_limit < stock + (result + 1) * crate_size
 
   (stock_limit - stock) / crate_size
+}
+
+// Positions that are twice as far apart as a row's crates pin every other one of them, or none.
+pub proof fn pins_alternate(positions: Positions, row: Row) {
+  require row.count == 1 or 2 * row.stride() == positions.spacing
+
+  spec crates = row.crate_list()
+  claim every i in 2..row.count { positions.pins(crates[i]) == positions.pins(crates[i - 2]) } by {
+    pins_repeat(positions, crates[i - 2], crates[i])
+  }
+
+  claim row.count == 1 or not (positions.pins(crates[0]) and positions.pins(crates[1])) by {
+    if row.count > 1 { pins_one_of_two(positions, crates[0], crates[1]) }
+  }
+}
+
+proof fn pins_repeat(positions: Positions, crate: Crate, later: Crate) {
+  require later.at == crate.at + positions.spacing, later.end == crate.end + positions.spacing
+  claim positions.pins(later) == positions.pins(crate)
+
+  divides(
+    later.at,
+    positions.spacing,
+    crate.at / positions.spacing + 1,
+    crate.at % positions.spacing,
+  )
+  prove positions.first_from(later.at) == positions.first_from(crate.at) + positions.spacing
+}
+
+proof fn pins_one_of_two(positions: Positions, crate: Crate, later: Crate) {
+  require crate.end <= later.at, later.end <= crate.at + positions.spacing
+  claim not (positions.pins(crate) and positions.pins(later))
+
+  (first, second) = (positions.first_from(crate.at), positions.first_from(later.at))
+  prove second - first
+    == (second / positions.spacing - first / positions.spacing) * positions.spacing
+  prove second <= first or second >= first + positions.spacing
 }

@@ -1,7 +1,7 @@
 // The warehouse floor: a heap of real bytes, and the crates that stand on it.
 import ./cargo
 import ./crate { Crate }
-import ./row { Row, no_hole_fits }
+import ./row { Row, crates_in, no_hole_fits }
 
 pub type Floor {
   pub readonly bytes: List<u8>,
@@ -13,7 +13,7 @@ pub type Floor {
   claim @needed <= @bytes.size
   claim every row in @rows { row.end() <= @needed }
   claim are_apart(@rows)
-  tested claim every row in @rows { cargo.holds_cargo(@bytes, row) }
+  claim every row in @rows { cargo.holds_cargo(@bytes, row) }
   claim @stock == @rows.sum(row => row.stock())
 
 pub type Refusal = off_the_floor | overlaps(Crate)
@@ -48,34 +48,56 @@ pub fn Floor.place(edit self, at: Int, size: Size, count: Size = 1) fails Refusa
 // Ships out the crates that don't stay, and inspects each at the door. As in a real heap, their
 // bytes are left behind until something overwrites them. `stays` has to suit `Row.select`.
 pub fn Floor.keep_only(edit self, stays: fn(Crate) -> Bool) {
-  tested claim if every row in old @rows {
-    every i in 2..row.count { stays(row.crate(i)) == stays(row.crate(i - 2)) }
-  } {
-    @crates() == (old self).crates().filter(stays)
+  proved require every row in @rows { row.alternates(stays) }
+  claim @crate_list() == (old self).crate_list().filter(stays)
+
+  // Each crate that leaves was inspected, and passed.
+  claim any cargo.are_intact(bytes, leaving, _) returned true {
+    bytes == old @bytes
+      and crates_in(leaving) == (old self).crate_list().filter(crate => not stays(crate))
+  }
+
+  claim every kept in @rows {
+    any row in old @rows { kept.is_spaced_after(row, stays) }
   }
 
   claim @bytes == old @bytes and @needed == old @needed and @arrivals == old @arrivals
   claim @stock <= old @stock
 
-  leaving = @rows.filter_map(row => row.select(crate => not stays(crate)))
+  leaving = select(@rows, crate => not stays(crate))
   if not cargo.are_intact(@bytes, leaving) { panic("a crate was damaged") }
 
-  var staying = List<Row>()
-  for done, row in @rows {
-    // What stays is part of the rows that are done, so it can't meet any of the rest.
-    invariant are_apart(staying) and every kept in staying { kept.end() <= @needed }
-    invariant staying.sum(kept => kept.stock()) <= @rows[..done].sum(earlier => earlier.stock())
-    invariant every kept in staying {
-      every later in done..@rows.size {
-        every address: Int { not (kept.covers(address) and @rows[later].covers(address)) }
+  staying = select(@rows, stays)
+  prove every kept in staying { cargo.holds_cargo(@bytes, kept) and kept.end() <= @needed }
+  @rows = staying
+  @stock = @rows.sum(row => row.stock())
+}
+
+// The crates of these rows that are wanted.
+fn select(rows: [Row], wanted: fn(Crate) -> Bool) -> List<Row> {
+  proved require are_apart(rows) and every row in rows { row.alternates(wanted) }
+  claim crates_in(result) == crates_in(rows).filter(wanted)
+  claim are_apart(result) and result.sum(row => row.stock()) <= rows.sum(row => row.stock())
+  claim every kept in result {
+    any row in rows { kept.is_within(row) and kept.is_spaced_after(row, wanted) }
+  }
+
+  var selected = List<Row>()
+  for done, row in rows {
+    // What's selected is part of the rows that are done, so it can't meet any of the rest.
+    invariant crates_in(selected) == crates_in(rows[..done]).filter(wanted)
+    invariant are_apart(selected)
+    invariant selected.sum(kept => kept.stock()) <= rows[..done].sum(earlier => earlier.stock())
+    invariant every kept in selected {
+      any earlier in 0..done {
+        kept.is_within(rows[earlier]) and kept.is_spaced_after(rows[earlier], wanted)
       }
     }
 
-    if row.select(stays) is some(kept) { staying.push(kept) }
+    if row.select(wanted) is some(kept) { selected.push(kept) }
   }
 
-  @rows = staying
-  @stock = @rows.sum(row => row.stock())
+  selected
 }
 
 // Returns the lowest address, from `start` on, that has room for a crate of this size.
@@ -128,7 +150,11 @@ pub fn Floor.crate_at(self, address: Int) -> Crate? {
 pub fn Floor.crate_count(self) -> Size { @rows.sum(row => row.count) }
 
 // The crates, in the order that they arrived. Like `Row.crates`, it isn't for large floors.
-pub fn Floor.crates(self) -> List<Crate> { @rows.flat_map(row => row.crates()) }
+pub fn Floor.crates(self) -> List<Crate> {
+  claim result == @crate_list()
+
+  @rows.flat_map(row => row.crates())
+}
 
 // The lowest crate that covers this address or lies beyond it.
 fn Floor.next_crate(self, address: Int) -> Crate? {
@@ -136,6 +162,9 @@ fn Floor.next_crate(self, address: Int) -> Crate? {
 }
 
 // The claims are written in these terms.
+
+// Every crate on the floor, in the order that they arrived.
+pub spec fn Floor.crate_list(self) -> List<Crate> { crates_in(@rows) }
 
 // Whether a crate of this size may be put down here.
 pub spec fn Floor.has_room(self, at: Int, size: Int) -> Bool {

@@ -23,7 +23,7 @@ pub type Game {
   claim describes(@phase, @floor, @waiting, @positions.spacing)
 
   // A row's crates are on consecutive positions, so the adversary keeps every other one.
-  tested claim every row in @floor.rows { row.count == 1 or row.stride() == @positions.spacing }
+  claim every row in @floor.rows { row.count == 1 or row.stride() == @positions.spacing }
 
 pub fn Game.new(level: Level) -> Game uses nothing {
   floor = Floor.new(level.floor_size())
@@ -57,7 +57,11 @@ pub fn Game.place(edit self, at: Int, count: Size = 1) fails Refusal uses nothin
 }
 
 // The positions that the adversary would choose if the round ended now.
-pub fn Game.next_positions(self) -> Positions { adversary.next_positions(@positions, @floor.rows) }
+pub fn Game.next_positions(self) -> Positions {
+  claim result.spacing == 2 * @positions.spacing
+
+  adversary.next_positions(@positions, @floor.rows)
+}
 
 // Takes the adversary's turn. After the last round, every crate ships out.
 pub fn Game.end_round(edit self) uses nothing {
@@ -70,8 +74,8 @@ pub fn Game.end_round(edit self) uses nothing {
     @crate_size() == 2 * old @crate_size()
   }
 
-  tested claim if not old @is_last_round() {
-    @floor.crates() == (old @floor).crates().filter(crate => @positions.pins(crate))
+  claim if not old @is_last_round() {
+    @floor.crate_list() == (old @floor).crate_list().filter(crate => @positions.pins(crate))
   }
 
   if @is_last_round() {
@@ -81,6 +85,14 @@ pub fn Game.end_round(edit self) uses nothing {
   }
 
   positions = @next_positions()
+  prove every row in @floor.rows {
+    row.alternates(crate => positions.pins(crate))
+      and (row.count == 1
+        or not (positions.pins(row.crate_list()[0]) and positions.pins(row.crate_list()[1])))
+  } by {
+    adversary.pins_alternate(positions, row)
+  }
+
   @floor.keep_only(crate => positions.pins(crate))
   @round += 1
   @positions = positions

@@ -1,4 +1,6 @@
 // A row of crates, which lets the game treat millions of them as one value.
+part proofs/row
+
 import ./crate { Crate }
 
 // A row arrives as crates of one size that are put down end to end, and so have consecutive
@@ -35,7 +37,11 @@ pub fn Row.crate(self, index: Size) -> Crate {
 }
 
 // This makes a record for each crate, so it's for small floors, claims and tests.
-pub fn Row.crates(self) -> List<Crate> { List.filled_by(@count, index => @crate(index)) }
+pub fn Row.crates(self) -> List<Crate> {
+  claim result == @crate_list()
+
+  List.filled_by(@count, index => @crate(index))
+}
 
 // The first crate that covers this address or lies beyond it.
 pub fn Row.next_crate(self, address: Int) -> Crate? {
@@ -54,23 +60,101 @@ pub fn Row.next_crate(self, address: Int) -> Crate? {
 // The crates that are wanted, if there are any. Only the first two are asked about, so `wanted` has
 // to treat every other crate of the row alike, as the adversary does.
 pub fn Row.select(self, wanted: fn(Crate) -> Bool) -> Row? {
-  claim if result is some(row) { row.end() <= @end() and row.stock() <= @stock() }
+  proved require @alternates(wanted)
   claim if result is some(row) {
-    every address: Int {
-      if row.covers(address) { @covers(address) }
-    }
+    row.crate_list() == @crate_list().filter(wanted)
+  } else {
+    @crate_list().filter(wanted).is_empty()
   }
 
+  claim if result is some(row) { row.is_within(self) and row.is_spaced_after(self, wanted) }
+
+  proof first_two_decide(self, wanted)
   if @count == 1 {
     return if wanted(@first) { self } else { none }
   }
 
   match (wanted(@first), wanted(@crate(1))) {
     (true, true) => self
-    (true, false) => Row { first: @first, count: (@count + 1) / 2, step: 2 * @step }
-    (false, true) => Row { first: @crate(1), count: @count / 2, step: 2 * @step }
+    (true, false) => @every_other(0)
+    (false, true) => @every_other(1)
     (false, false) => none
   }
+}
+
+// Every other crate, starting with the one that has this index.
+fn Row.every_other(self, from: Size) -> Row {
+  require from <= 1, from < @count
+  claim result.count == (@count + 1 - from) / 2 and result.stride() == 2 * @stride()
+  claim every i in 0..result.count { result.crate_list()[i] == @crate_list()[2 * i + from] }
+  claim result.is_within(self)
+
+  half = Row { first: @crate(from), count: (@count + 1 - from) / 2, step: 2 * @step }
+  prove every address: Int {
+    if half.covers(address) { half.agrees_at(self, address) }
+  } by {
+    half_agrees(self, half, from, address)
+  }
+
+  half
+}
+
+// The claims are written in these terms.
+
+// The row's crates, for a proof, where a list can be of any length.
+pub spec fn Row.crate_list(self) -> List<Crate> {
+  opaque
+
+  claim result.size == @count
+  claim every i in 0..result.size {
+    result[i].number == @first.number + i * @step
+      and result[i].at == @first.at + i * @stride()
+      and result[i].end == @first.end + i * @stride()
+  }
+
+  range_list(0, @count).map(index => @nth(index))
+}
+
+pub spec fn crates_in(rows: [Row]) -> List<Crate> { rows.flat_map(row => row.crate_list()) }
+
+spec fn Row.nth(self, index: Int) -> Crate {
+  claim if 0 <= index < @count {
+    result.number == @first.number + index * @step
+      and result.at == @first.at + index * @stride()
+      and result.end == @first.end + index * @stride()
+  }
+
+  if index < 0 or index >= @count { return @first }
+  proof mul_monotonic(index, @count - 1, @step)
+  proof mul_monotonic(index, @count - 1, @stride())
+  shift = index * @stride()
+  Crate { number: @first.number + index * @step, at: @first.at + shift, end: @first.end + shift }
+}
+
+// Whether a test treats every other crate of the row alike.
+pub spec fn Row.alternates(self, wanted: fn(Crate) -> Bool) -> Bool {
+  every i in 2..@count { wanted(@crate_list()[i]) == wanted(@crate_list()[i - 2]) }
+}
+
+// Whether each byte of this row is the same byte of the same crate in the whole one.
+pub spec fn Row.is_within(self, whole: Row) -> Bool {
+  @end() <= whole.end() and @stock() <= whole.stock() and every address: Int {
+    if @covers(address) { @agrees_at(whole, address) }
+  }
+}
+
+pub spec fn Row.agrees_at(self, whole: Row, address: Int) -> Bool {
+  whole.covers(address)
+    and @number_at(address) == whole.number_at(address)
+    and @offset_at(address) == whole.offset_at(address)
+}
+
+// What's selected from a row is twice as far apart, unless two neighbors were wanted.
+pub spec fn Row.is_spaced_after(self, whole: Row, wanted: fn(Crate) -> Bool) -> Bool {
+  @count == 1
+    or whole.count > 1
+      and (@stride() == 2 * whole.stride()
+        or (wanted(whole.crate_list()[0]) and wanted(whole.crate_list()[1])))
 }
 
 // Whether one of the row's crates is on this byte.
@@ -84,43 +168,3 @@ pub spec fn Row.number_at(self, address: Int) -> Int {
 }
 
 pub spec fn Row.offset_at(self, address: Int) -> Int { (address - @first.at) % @stride() }
-
-// An address is in the same crate, or the hole after it, until the next crate starts.
-pub proof fn same_crate(row: Row, address: Int, distance: Int) {
-  require row.first.at <= address, 0 <= distance, row.offset_at(address) + distance < row.stride()
-  claim row.number_at(address + distance) == row.number_at(address)
-  claim row.offset_at(address + distance) == row.offset_at(address) + distance
-
-  index = (address - row.first.at) / row.stride()
-  divides(address + distance - row.first.at, row.stride(), index, row.offset_at(address) + distance)
-}
-
-pub proof fn following_crate(row: Row, address: Int) {
-  require row.first.at <= address
-
-  spec next = address - row.offset_at(address) + row.stride()
-  claim row.number_at(next) == row.number_at(address) + row.step and row.offset_at(next) == 0
-
-  divides(next - row.first.at, row.stride(), (address - row.first.at) / row.stride() + 1, 0)
-}
-
-// A division has only one quotient and remainder.
-pub proof fn divides(n: Int, divisor: Int, quotient: Int, rest: Int) {
-  require n >= 0, 0 <= rest < divisor, n == quotient * divisor + rest
-  claim n / divisor == quotient and n % divisor == rest
-}
-
-// A crate that's longer than a row's holes can't stand anywhere along it.
-pub proof fn no_hole_fits(row: Row, at: Int, size: Int) {
-  require row.first.at < at + size, at < row.end(), row.hole_size() < size
-  claim any address in at..at + size { row.covers(address) }
-
-  // The next crate starts within a hole's length, and the two would share this byte.
-  from = max(at, row.first.at)
-  past = (from - row.first.at) % row.stride()
-  index = (from - row.first.at) / row.stride()
-  shared = if past < row.first.size() { from } else { from - past + row.stride() }
-  if past >= row.first.size() { prove index < row.count - 1 }
-
-  prove row.covers(shared)
-}

@@ -1,0 +1,100 @@
+// Lemmas about rows.
+part of row
+
+// An address is in the same crate, or the hole after it, until the next crate starts.
+pub proof fn same_crate(row: Row, address: Int, distance: Int) {
+  require row.first.at <= address, 0 <= distance, row.offset_at(address) + distance < row.stride()
+  claim row.number_at(address + distance) == row.number_at(address)
+  claim row.offset_at(address + distance) == row.offset_at(address) + distance
+
+  index = (address - row.first.at) / row.stride()
+  divides(address + distance - row.first.at, row.stride(), index, row.offset_at(address) + distance)
+}
+
+pub proof fn following_crate(row: Row, address: Int) {
+  require row.first.at <= address
+
+  spec next = address - row.offset_at(address) + row.stride()
+  claim row.number_at(next) == row.number_at(address) + row.step and row.offset_at(next) == 0
+
+  divides(next - row.first.at, row.stride(), (address - row.first.at) / row.stride() + 1, 0)
+}
+
+// A division has only one quotient and remainder.
+pub proof fn divides(n: Int, divisor: Int, quotient: Int, rest: Int) {
+  require n >= 0, 0 <= rest < divisor, n == quotient * divisor + rest
+  claim n / divisor == quotient and n % divisor == rest
+}
+
+// A crate that's longer than a row's holes can't stand anywhere along it.
+pub proof fn no_hole_fits(row: Row, at: Int, size: Int) {
+  require row.first.at < at + size, at < row.end(), row.hole_size() < size
+  claim any address in at..at + size { row.covers(address) }
+
+  // The next crate starts within a hole's length, and the two would share this byte.
+  from = max(at, row.first.at)
+  past = (from - row.first.at) % row.stride()
+  index = (from - row.first.at) / row.stride()
+  shared = if past < row.first.size() { from } else { from - past + row.stride() }
+  if past >= row.first.size() { prove index < row.count - 1 }
+
+  prove row.covers(shared)
+}
+
+// What a test keeps of a row, if it treats every other crate alike.
+proof fn first_two_decide(row: Row, wanted: fn(Crate) -> Bool) {
+  require row.alternates(wanted)
+
+  spec crates = row.crate_list()
+  spec kept = crates.filter(wanted)
+  spec second = crates[min(1, row.count - 1)]
+  claim if wanted(crates[0]) and wanted(second) { kept == crates }
+  claim if not wanted(crates[0]) and not wanted(second) { kept.is_empty() }
+  claim if wanted(crates[0]) and not wanted(second) { is_every_other(kept, crates, 0) }
+  claim if not wanted(crates[0]) and wanted(second) { is_every_other(kept, crates, 1) }
+
+  prove every i in 0..row.count { wanted(crates[i]) == wanted(crates[i % 2]) } by {
+    like_first_two(crates, wanted, i)
+  }
+
+  match (wanted(crates[0]), wanted(second)) {
+    (true, true) => filter_all(crates, wanted)
+    (true, false) => filter_every_other(crates, wanted, 0)
+    (false, true) => filter_every_other(crates, wanted, 1)
+    (false, false) => filter_none(crates, wanted)
+  }
+}
+
+proof fn like_first_two(crates: [Crate], wanted: fn(Crate) -> Bool, index: Int) {
+  require 0 <= index < crates.size
+  require every i in 2..crates.size { wanted(crates[i]) == wanted(crates[i - 2]) }
+  claim wanted(crates[index]) == wanted(crates[index % 2])
+  decreases index
+
+  if index >= 2 { like_first_two(crates, wanted, index - 2) }
+}
+
+spec fn is_every_other(kept: [Crate], crates: [Crate], from: Int) -> Bool {
+  0 <= from <= 1
+    and kept.size == (crates.size + 1 - from) / 2
+    and every i in 0..kept.size { kept[i] == crates[2 * i + from] }
+}
+
+proof fn filter_every_other(crates: [Crate], wanted: fn(Crate) -> Bool, from: Int) {
+  require 0 <= from <= 1, every i in 0..crates.size { wanted(crates[i]) == (i % 2 == from) }
+  claim is_every_other(crates.filter(wanted), crates, from)
+
+  if crates.size > 0 { filter_every_other(crates[..crates.size - 1], wanted, from) }
+}
+
+proof fn half_agrees(row: Row, half: Row, from: Int, address: Int) {
+  require 0 <= from <= 1, half.covers(address), half.end() <= row.end()
+  require half.step == 2 * row.step, half.first.size() == row.first.size()
+  require half.first.at == row.first.at + from * row.stride()
+  require half.first.number == row.first.number + from * row.step
+  claim half.agrees_at(row, address)
+
+  index = (address - half.first.at) / half.stride()
+  prove half.stride() == 2 * row.stride() and row.first.size() <= row.stride()
+  divides(address - row.first.at, row.stride(), 2 * index + from, half.offset_at(address))
+}
