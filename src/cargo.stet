@@ -2,7 +2,8 @@
 part cargo/groups, cargo/stretches, cargo/tiles
 
 import parallel
-import ./row { Row, divides, following_crate, same_crate }
+import ./crate { Crate }
+import ./row { Row, covers_its_crates, divides, following_crate, inside_crate, same_crate }
 
 const cache_line = 64
 const page = 4096
@@ -135,6 +136,40 @@ inline fn write(edit out: [u8], cargo: [u8], lanes: [u8], salt: Salt) {
 }
 
 // The rest is for proofs.
+
+// Whether a crate holds the bytes that it arrived with.
+pub spec fn is_intact(bytes: [u8], crate: Crate) -> Bool {
+  crate.end <= bytes.size and every address in crate.at..crate.end {
+    bytes[address] == cargo_byte(crate.number, address - crate.at)
+  }
+}
+
+// A row holds its cargo exactly when each of its crates does.
+pub proof fn holds_each_crate(bytes: [u8], row: Row) {
+  claim holds_cargo(bytes, row) == every crate in row.crate_list() { is_intact(bytes, crate) }
+  claim every crate in row.crate_list() { crate.end <= row.end() }
+
+  crates = row.crate_list()
+  prove every i in 0..row.count { row.first.at <= crates[i].at and crates[i].end <= row.end() } by {
+    inside_crate(row, i, 0)
+  }
+
+  prove crates[row.count - 1].end == row.end()
+  prove every i in 0..row.count {
+    every address in crates[i].at..min(crates[i].end, bytes.size) {
+      is_right(bytes[address], row, address)
+        == (bytes[address] == cargo_byte(crates[i].number, address - crates[i].at))
+    }
+  } by {
+    inside_crate(row, i, address)
+  }
+
+  prove every address in row.first.at..min(row.end(), bytes.size) {
+    is_right(bytes[address], row, address) or any crate in crates { crate.covers(address) }
+  } by {
+    covers_its_crates(row, address)
+  }
+}
 
 // Whether each byte that a row's crates cover is the one that its crate arrived with.
 pub spec fn holds_cargo(bytes: [u8], row: Row) -> Bool {

@@ -1,7 +1,12 @@
 // The warehouse floor: a heap of real bytes, and the crates that stand on it.
+part proofs/floor
+
 import ./cargo
 import ./crate { Crate }
-import ./row { Row, crates_in, no_hole_fits }
+import ./row {
+  Row, cover_their_crates, covers_its_crates, crates_in, no_hole_fits, row_is_in_order,
+  stock_of_rows,
+}
 
 pub type Floor {
   pub readonly bytes: List<u8>,
@@ -161,7 +166,57 @@ fn Floor.next_crate(self, address: Int) -> Crate? {
   @rows.filter_map(row => row.next_crate(address)).min_by(crate => crate.at)
 }
 
+// The other claims are about rows. These say what that means for each crate, on any floor.
+
+pub proof fn no_crates_overlap(floor: Floor) {
+  claim never_overlap(floor.crate_list())
+
+  crates_are_apart(floor.rows)
+}
+
+// Each crate is on the floor that was needed, and holds the bytes that it arrived with.
+pub proof fn crates_hold_their_cargo(floor: Floor) {
+  claim every crate in floor.crate_list() {
+    crate.end <= floor.needed and cargo.is_intact(floor.bytes, crate)
+  }
+
+  prove every row in floor.rows {
+    every crate in row.crate_list() {
+      crate.end <= floor.needed and cargo.is_intact(floor.bytes, crate)
+    }
+  } by {
+    cargo.holds_each_crate(floor.bytes, row)
+  }
+}
+
+pub proof fn stock_is_the_crates(floor: Floor) {
+  claim floor.stock == floor.crate_list().sum(crate => crate.size())
+
+  stock_of_rows(floor.rows)
+}
+
+pub proof fn room_is_between_crates(floor: Floor, at: Int, size: Int) {
+  require size > 0
+  claim floor.has_room(at, size)
+    == (0 <= at <= floor.bytes.size - size and is_clear(floor.crate_list(), at, size))
+
+  clear_of_rows(floor.rows, at, size)
+}
+
 // The claims are written in these terms.
+
+// Whether these bytes are outside all of the crates.
+pub spec fn is_clear(crates: [Crate], at: Int, size: Int) -> Bool {
+  every crate in crates { crate.end <= at or at + size <= crate.at }
+}
+
+pub spec fn never_overlap(crates: [Crate]) -> Bool {
+  every j in 0..crates.size {
+    every i in 0..j {
+      crates[i].end <= crates[j].at or crates[j].end <= crates[i].at
+    }
+  }
+}
 
 // Every crate on the floor, in the order that they arrived.
 pub spec fn Floor.crate_list(self) -> List<Crate> { crates_in(@rows) }

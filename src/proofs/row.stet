@@ -98,3 +98,78 @@ proof fn half_agrees(row: Row, half: Row, from: Int, address: Int) {
   prove half.stride() == 2 * row.stride() and row.first.size() <= row.stride()
   divides(address - row.first.at, row.stride(), 2 * index + from, half.offset_at(address))
 }
+
+// These tie the claims about a row's addresses to its crates.
+
+pub proof fn inside_crate(row: Row, index: Int, address: Int) {
+  require 0 <= index < row.count
+
+  spec crate = row.crate_list()[index]
+  claim crate.end <= row.end()
+  claim if crate.covers(address) {
+    row.covers(address)
+      and row.number_at(address) == crate.number
+      and row.offset_at(address) == address - crate.at
+  }
+
+  mul_monotonic(index, row.count - 1, row.stride())
+  prove row.first.size() <= row.stride()
+  if crate.covers(address) {
+    divides(address - row.first.at, row.stride(), index, address - crate.at)
+  }
+}
+
+pub proof fn covers_its_crates(row: Row, address: Int) {
+  claim row.covers(address) == any crate in row.crate_list() { crate.covers(address) }
+
+  prove every i in 0..row.count {
+    if row.crate_list()[i].covers(address) { row.covers(address) }
+  } by {
+    inside_crate(row, i, address)
+  }
+
+  if row.covers(address) {
+    index = (address - row.first.at) / row.stride()
+    prove row.first.size() <= row.stride()
+    prove 0 <= index < row.count
+    prove row.crate_list()[index].covers(address)
+  }
+}
+
+pub proof fn cover_their_crates(rows: [Row], address: Int) {
+  claim (any row in rows { row.covers(address) })
+    == any crate in crates_in(rows) { crate.covers(address) }
+
+  if rows.last() is some(last) {
+    earlier = rows[..rows.size - 1]
+    cover_their_crates(earlier, address)
+    covers_its_crates(last, address)
+    prove crates_in(rows) == crates_in(earlier) + last.crate_list()
+  }
+}
+
+pub proof fn row_is_in_order(row: Row, earlier: Int, later: Int) {
+  require 0 <= earlier < later < row.count
+  claim row.crate_list()[earlier].end <= row.crate_list()[later].at
+
+  mul_monotonic(earlier + 1, later, row.stride())
+  prove row.first.size() <= row.stride()
+}
+
+pub proof fn stock_of_rows(rows: [Row]) {
+  claim rows.sum(row => row.stock()) == crates_in(rows).sum(crate => crate.size())
+
+  if rows.last() is some(last) {
+    stock_of_rows(rows[..rows.size - 1])
+    stock_of_row(last)
+    prove crates_in(rows) == crates_in(rows[..rows.size - 1]) + last.crate_list()
+  }
+}
+
+pub proof fn stock_of_row(row: Row) {
+  claim row.stock() == row.crate_list().sum(crate => crate.size())
+
+  prove every n in 0..row.count + 1 {
+    row.crate_list()[..n].sum(crate => crate.size()) == n * row.first.size()
+  }
+}
