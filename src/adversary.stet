@@ -1,6 +1,6 @@
 // Robson's adversary: how many crates it sends, and which it keeps between rounds.
 import ./crate { Crate }
-import ./row { Row, divides }
+import ./row { Row, crates_in, divides }
 
 // The evenly spaced addresses offset, offset + spacing, offset + 2 * spacing and so on.
 pub data Positions { spacing: Size, offset: Size } where offset < spacing
@@ -44,11 +44,17 @@ pub fn Positions.halves(self) -> (Positions, Positions) {
 // crate denies them one, and wastes the part of the spacing that it doesn't fill.
 pub fn Positions.waste(self, rows: [Row]) -> Int {
   proved require every row in rows { row.count == 1 or 2 * row.stride() == @spacing }
+  claim result == @wasted_by(crates_in(rows))
 
   var total = 0
-  for row in rows {
+  for done, row in rows {
+    invariant total == @wasted_by(crates_in(rows[..done]))
+
     proof pins_alternate(self, row)
+    prove crates_in(rows[..done + 1]) == crates_in(rows[..done]) + row.crate_list()
+    prove @wasted_by(crates_in(rows[..done + 1])) == total + @wasted_by(row.crate_list())
     pinned = row.select(crate => @pins(crate)) else continue
+    proof waste_of_row(pinned, @spacing)
     total += pinned.count * @spacing - pinned.stock()
   }
 
@@ -59,8 +65,7 @@ pub fn Positions.waste(self, rows: [Row]) -> Int {
 // what keeps first fit from a perfect score.
 pub fn next_positions(last: Positions, rows: [Row]) -> Positions {
   proved require every row in rows { row.count == 1 or row.stride() == last.spacing }
-  claim result.spacing == 2 * last.spacing
-  claim result.offset == last.offset or result.offset == last.offset + last.spacing
+  claim result.is_chosen_after(last, crates_in(rows))
 
   (unshifted, shifted) = last.halves()
   if unshifted.waste(rows) > shifted.waste(rows) { unshifted } else { shifted }
@@ -72,6 +77,29 @@ pub fn crates_to_send(stock_limit: Size, stock: Size, crate_size: Size) -> Size 
   claim stock + result * crate_size <= stock_limit < stock + (result + 1) * crate_size
 
   (stock_limit - stock) / crate_size
+}
+
+// The claims are written in these terms.
+
+// Each crate that's pinned wastes the spacing, less its own size.
+pub spec fn Positions.wasted_by(self, crates: [Crate]) -> Int {
+  crates.filter(crate => @pins(crate)).sum(crate => @spacing - crate.size())
+}
+
+// Whether these are the half of the last positions that wastes more, or the shifted half on a tie.
+pub spec fn Positions.is_chosen_after(self, last: Positions, crates: [Crate]) -> Bool {
+  if @spacing != 2 * last.spacing { return false }
+  unshifted = Positions { spacing: @spacing, offset: last.offset }
+  shifted = Positions { spacing: @spacing, offset: last.offset + last.spacing }
+  self == if unshifted.wasted_by(crates) > shifted.wasted_by(crates) { unshifted } else { shifted }
+}
+
+proof fn waste_of_row(row: Row, spacing: Int) {
+  claim row.crate_list().sum(crate => spacing - crate.size()) == row.count * spacing - row.stock()
+
+  prove every n in 0..row.count + 1 {
+    row.crate_list()[..n].sum(crate => spacing - crate.size()) == n * (spacing - row.first.size())
+  }
 }
 
 // Positions that are twice as far apart as a row's crates pin every other one of them, or none.

@@ -20,12 +20,24 @@ pub type Game {
   // The adversary keeps to its limit, even counting the crates that are still to be placed.
   claim @floor.stock + @waiting * @positions.spacing <= @level.stock_limit
   claim @floor.stock <= @level.stock_limit
+
+  // It sends as many as it can, so one more would be over the limit.
+  claim @phase is :finished
+    or @floor.stock + (@waiting + 1) * @positions.spacing > @level.stock_limit
+
+  // The first round's crates are one byte long, and each round's are twice the last's.
+  claim 1 <= @round <= @level.rounds and @positions.spacing == 1 << (@round - 1)
+  claim if @phase is :finished { @round == @level.rounds and @floor.rows.is_empty() }
+  claim @floor.bytes.size == @level.stock_limit * @level.rounds
   claim describes(@phase, @floor, @waiting, @positions.spacing)
 
   // A row's crates are on consecutive positions, so the adversary keeps every other one.
   claim every row in @floor.rows { row.count == 1 or row.stride() == @positions.spacing }
 
 pub fn Game.new(level: Level) -> Game uses nothing {
+  claim result.level == level and result.round == 1 and result.waiting == level.stock_limit
+  claim result.floor.rows.is_empty() and result.floor.needed == 0 and result.floor.arrivals == 0
+
   floor = Floor.new(level.floor_size())
   waiting = adversary.crates_to_send(level.stock_limit, floor.stock, 1)
   phase = phase_of(floor, waiting, 1, 0)
@@ -46,7 +58,8 @@ pub fn Game.place(edit self, at: Int, count: Size = 1) fails Refusal uses nothin
   }
 
   claim if succeeds { @waiting == old @waiting - count }
-  claim @level == old @level and @positions == old @positions
+  claim @level == old @level and @round == old @round and @positions == old @positions
+  claim @phase is not :finished
 
   :placing(lowest_gap) = @phase else panic("a crate is waiting")
   @floor.place(at, @positions.spacing, count)
@@ -58,7 +71,7 @@ pub fn Game.place(edit self, at: Int, count: Size = 1) fails Refusal uses nothin
 
 // The positions that the adversary would choose if the round ended now.
 pub fn Game.next_positions(self) -> Positions {
-  claim result.spacing == 2 * @positions.spacing
+  claim result.is_chosen_after(@positions, @floor.crate_list())
 
   adversary.next_positions(@positions, @floor.rows)
 }
@@ -71,7 +84,12 @@ pub fn Game.end_round(edit self) uses nothing {
   claim if old @is_last_round() {
     @phase is :finished and @floor.rows.is_empty()
   } else {
-    @crate_size() == 2 * old @crate_size()
+    @phase is not :finished and @crate_size() == 2 * old @crate_size()
+  }
+
+  claim if not old @is_last_round() {
+    @round == old @round + 1
+      and @positions.is_chosen_after(old @positions, (old @floor).crate_list())
   }
 
   claim if not old @is_last_round() {
@@ -102,6 +120,13 @@ pub fn Game.end_round(edit self) uses nothing {
 
 // A game that hasn't ended has no score yet.
 pub fn Game.score(self) -> Int? uses nothing {
+  claim (result is none) == (@phase is :placing(_) | :round_over)
+  claim if @phase is :jammed { result == 0 }
+  claim if @phase is :finished {
+    result is some(score)
+      and score * @floor.needed <= 1000 * @level.bound() < (score + 1) * @floor.needed
+  }
+
   match @phase {
     :finished => @level.score(@floor.needed)
     :jammed => 0
@@ -111,7 +136,7 @@ pub fn Game.score(self) -> Int? uses nothing {
 
 fn phase_of(floor: Floor, waiting: Size, size: Size, search_from: Size) -> Phase {
   proved require every at in 0..search_from { not floor.has_room(at, size) }
-  claim describes(result, floor, waiting, size)
+  claim describes(result, floor, waiting, size) and result is not :finished
 
   if waiting == 0 { return :round_over }
   if floor.find_gap(size, search_from) is some(gap) { :placing(gap) } else { :jammed }

@@ -27,6 +27,8 @@ pub fn Level.floor_size(self) -> Size { @stock_limit * @rounds }
 
 // Robson's bound: however the crates are placed, the game needs at least this much floor.
 pub fn Level.bound(self) -> Size {
+  claim 2 * result == @stock_limit * (@rounds + 1) - (1 << @rounds) + 2
+
   doublings = @rounds - 1
   @stock_limit + doublings * (@stock_limit / 2) - @largest_crate() + 1
 }
