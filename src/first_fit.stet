@@ -1,4 +1,6 @@
 // The built-in player.
+import ./crate { Crate }
+import ./floor { Floor, is_clear, placing_adds_crates, room_is_between_crates }
 import ./game { Game }
 
 // Puts the waiting crate in the lowest gap that it fits, and returns that address.
@@ -14,9 +16,87 @@ pub fn place(edit game: Game) -> Size uses nothing {
 
 // Places crates until the round is over or the floor is jammed. The lowest gap stays the lowest
 // until it's full, so it's filled in one move.
-pub fn play_round(edit game: Game) {
-  while game.phase is :placing(gap) {
-    fitting = (game.floor.gap_end(gap) - gap) / game.crate_size()
-    game.place(gap, min(fitting, game.waiting)) catch _ { panic("the lowest gap has room") }
+pub fn play_round(edit game: Game) uses nothing {
+  spec before = (old game).floor.crate_list()
+  spec size = (old game).crate_size()
+  claim game.phase is not :placing(_) and Game.place never failed
+  claim before.is_prefix_of(game.floor.crate_list())
+  claim game.floor.crate_list().size + game.waiting == before.size + (old game).waiting
+  claim took_lowest_gaps(game.floor.crate_list(), before.size, size)
+  claim game.level == (old game).level
+    and game.round == (old game).round
+    and game.positions == (old game).positions
+
+  // It does no worse than putting the whole round on fresh floor, so with that it isn't jammed.
+  spec fresh_end = (old game).floor.needed + (old game).waiting * size
+  claim if (old game).phase is not :finished and fresh_end <= game.floor.bytes.size {
+    game.phase is :round_over and game.floor.needed <= fresh_end
   }
+
+  while game.phase is :placing(gap) {
+    invariant game.level == (old game).level
+      and game.round == (old game).round
+      and game.positions == (old game).positions
+    invariant before.is_prefix_of(game.floor.crate_list())
+    invariant game.floor.crate_list().size + game.waiting == before.size + (old game).waiting
+    invariant took_lowest_gaps(game.floor.crate_list(), before.size, size)
+    invariant game.floor.needed + game.waiting * size <= fresh_end
+    invariant (old game).phase is :finished or game.phase is not :finished
+    invariant Game.place never failed
+
+    spec earlier = game.floor
+    prove gap <= earlier.needed by { fresh_floor_has_room(earlier, size) }
+    fitting = (game.floor.gap_end(gap) - gap) / game.crate_size()
+    count = min(fitting, game.waiting)
+    prove 0 < count and count * size <= fitting * size and earlier.has_room(gap, count * size)
+    game.place(gap, count) catch _ { panic("the lowest gap has room") }
+    proof placing_adds_crates(game.floor, earlier, gap, size, count)
+    proof filling_takes_lowest_gaps(game.floor, earlier, gap, size, count, before.size)
+  }
+
+  proof fresh_floor_has_room(game.floor, size)
+}
+
+// Whether each crate from `first` on has this size, and would have overlapped one that came before
+// it at any lower address. That's what placing them one at a time does.
+spec fn took_lowest_gaps(crates: [Crate], first: Int, size: Int) -> Bool {
+  every n in max(first, 0)..crates.size {
+    crates[n].size() == size and every at in 0..crates[n].at { not is_clear(crates[..n], at, size) }
+  }
+}
+
+proof fn fresh_floor_has_room(floor: Floor, size: Int) {
+  claim floor.needed + size > floor.bytes.size or floor.has_room(floor.needed, size)
+}
+
+proof fn filling_takes_lowest_gaps(
+  floor: Floor,
+  before: Floor,
+  gap: Int,
+  size: Int,
+  count: Int,
+  first: Int,
+) {
+  require size > 0,
+    before.is_lowest_gap(gap, size),
+    floor.is_after_placing(before, gap, size, count)
+  require took_lowest_gaps(before.crate_list(), first, size)
+  claim took_lowest_gaps(floor.crate_list(), first, size)
+
+  placing_adds_crates(floor, before, gap, size, count)
+  (crates, earlier) = (floor.crate_list(), before.crate_list())
+  prove every n in earlier.size..crates.size {
+    every at in 0..crates[n].at { not is_clear(crates[..n], at, size) }
+  } by {
+    if at < gap {
+      room_is_between_crates(before, at, size)
+      prove not is_clear(earlier, at, size)
+    } else {
+      // One of the crates that went into this gap before it is in the way.
+      index = earlier.size + (at - gap) / size
+      prove earlier.size <= index < n and crates[index].at <= at < crates[index].end
+    }
+  }
+
+  prove every n in 0..earlier.size { crates[..n] == earlier[..n] and crates[n] == earlier[n] }
 }

@@ -145,7 +145,12 @@ pub fn Floor.find_gap(self, size: Size, start: Size) -> Size? {
 }
 
 // Where the free bytes that start at this address end.
-pub fn Floor.gap_end(self, gap: Size) -> Size { @next_crate(gap)?.at else @bytes.size }
+pub fn Floor.gap_end(self, gap: Size) -> Size {
+  proved require @has_room(gap, 1)
+  claim every size in 1..@bytes.size + 2 { @has_room(gap, size) == (gap + size <= result) }
+
+  @next_crate(gap)?.at else @bytes.size
+}
 
 pub fn Floor.crate_at(self, address: Int) -> Crate? {
   crate = try @next_crate(address)
@@ -163,6 +168,16 @@ pub fn Floor.crates(self) -> List<Crate> {
 
 // The lowest crate that covers this address or lies beyond it.
 fn Floor.next_crate(self, address: Int) -> Crate? {
+  claim if result is some(crate) {
+    crate.end > address and any row in @rows {
+      every inside in crate.at..crate.end { row.covers(inside) }
+    }
+  }
+
+  claim every row in @rows {
+    every free in address..(result?.at else @bytes.size) { not row.covers(free) }
+  }
+
   @rows.filter_map(row => row.next_crate(address)).min_by(crate => crate.at)
 }
 
@@ -201,6 +216,22 @@ pub proof fn room_is_between_crates(floor: Floor, at: Int, size: Int) {
     == (0 <= at <= floor.bytes.size - size and is_clear(floor.crate_list(), at, size))
 
   clear_of_rows(floor.rows, at, size)
+}
+
+// Placing a row adds its crates, end to end and numbered in order, and leaves the others alone.
+pub proof fn placing_adds_crates(floor: Floor, before: Floor, at: Int, size: Int, count: Int) {
+  require floor.is_after_placing(before, at, size, count)
+
+  spec crates = floor.crate_list()
+  spec first = before.crate_list().size
+  claim crates.size == first + count and before.crate_list().is_prefix_of(crates)
+  claim every n in first..crates.size {
+    crates[n].number == before.arrivals + n - first
+      and crates[n].at == at + (n - first) * size
+      and crates[n].size() == size
+  }
+
+  prove crates == before.crate_list() + floor.rows[floor.rows.size - 1].crate_list()
 }
 
 // The claims are written in these terms.

@@ -29,10 +29,16 @@ pub fn outcome(game: Game) -> Text {
 }
 
 // Has first fit play a whole game, and reports on each round.
-pub fn first_fit_game(level: Level) -> Text {
+pub fn first_fit_game(level: Level) -> Text uses nothing {
+  // First fit is never jammed.
+  claim before Game.end_round(game) { game.phase is :round_over }
+
   var game = Game.new(level)
   var rows: List<List<Text>> = [["round", "crate size", "arrived", "shipped out", "floor needed"]]
   while game.score() is none {
+    invariant game.level == level
+    invariant game.phase is :finished or game.floor.needed <= level.stock_limit * (game.round - 1)
+
     var row = [game.round, game.crate_size(), game.waiting].map(n => n.with_commas())
     first_fit.play_round(edit game)
     crates_before = game.floor.crate_count()
