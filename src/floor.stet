@@ -234,6 +234,19 @@ pub proof fn placing_adds_crates(floor: Floor, before: Floor, at: Int, size: Int
   prove crates == before.crate_list() + floor.rows[floor.rows.size - 1].crate_list()
 }
 
+// Placing a crate takes away only the room that it overlaps.
+pub proof fn placing_takes_room(floor: Floor, before: Floor, at: Int, size: Int) {
+  require floor.is_after_placing(before, at, size, 1)
+  claim every other: Int {
+    floor.has_room(other, size)
+      == (before.has_room(other, size) and (at + size <= other or other + size <= at))
+  } by {
+    placing_adds_crates(floor, before, at, size, 1)
+    room_is_between_crates(floor, other, size)
+    room_is_between_crates(before, other, size)
+  }
+}
+
 // The claims are written in these terms.
 
 // Whether these bytes are outside all of the crates.

@@ -1,5 +1,6 @@
 // A game that's played by hand. It takes lines and returns text, and leaves the terminal to main.
 import ./first_fit
+import ./floor { placing_adds_crates, placing_takes_room }
 import ./game { Game }
 import ./level { Level, perfect_score }
 import ./picture { Palette, View }
@@ -22,7 +23,7 @@ pub fn Session.welcome(self) -> Text {
     + "Type an address to put a crate down, or `help` for the rules.\n\n{@status()}"
 }
 
-pub fn Session.respond(edit self, line: Str) -> Text {
+pub fn Session.respond(edit self, line: Str) -> Text uses nothing {
   require not @is_over()
 
   wanted = request.parse(line) else return "Type an address, or `help` for the commands.\n"
@@ -42,11 +43,17 @@ pub fn Session.respond(edit self, line: Str) -> Text {
 }
 
 fn Session.put(edit self, addresses: [Int]) -> Text {
+  claim if not is_legal(old @game, addresses) { identical(self, old self) }
+  claim before Session.move_on(session) { has_placed(session.game, old @game, addresses) }
+  claim if is_legal(old @game, addresses) { Session.move_on called }
+
   place_all(edit @game, addresses) catch refused { return refusal(refused) }
   @move_on()
 }
 
 fn Session.fit(edit self, count: Int) -> Text {
+  claim if count > old @game.waiting { identical(self, old self) }
+
   check_waiting(@game, count) catch refused { return refusal(refused) }
   var addresses = List<Text>()
   while addresses.size < count and @game.phase is :placing(_) {
@@ -120,11 +127,25 @@ fn Session.draw(self, view: View) -> Text { picture.draw(@game.floor, view, @pal
 
 // Places a crate at each address, or none of them.
 fn place_all(edit game: Game, addresses: [Int]) fails Refused {
+  claim succeeds == is_legal(old game, addresses)
+  claim if succeeds { has_placed(game, old game, addresses) }
   claim if fails { identical(game, old game) }
 
   check_waiting(game, addresses.size)
   var next = game
-  for at in addresses {
+  spec size = game.crate_size()
+  for done, at in addresses {
+    invariant is_legal(game, addresses[..done]) and has_placed(next, game, addresses[..done])
+    invariant every other: Int {
+      next.floor.has_room(other, size)
+        == (game.floor.has_room(other, size) and is_apart(addresses[..done], other, size))
+    }
+
+    prove if is_legal(game, addresses) {
+      next.floor.has_room(at, size) and 0 <= at < next.floor.bytes.size
+    }
+
+    spec earlier = next.floor
     crate = "a crate of {bytes(next.crate_size())} at {at}"
     if next.phase is :jammed { fail Refused { message: "no gap would be left for {crate}" } }
     next.place(at) catch reason {
@@ -135,6 +156,9 @@ fn place_all(edit game: Game, addresses: [Int]) fails Refused {
 
       fail Refused { message: "{crate} {problem}" }
     }
+
+    proof placing_adds_crates(next.floor, earlier, at, size, 1)
+    proof placing_takes_room(next.floor, earlier, at, size)
   }
 
   game = next
@@ -148,3 +172,32 @@ fn check_waiting(game: Game, count: Int) fails Refused {
 }
 
 fn refusal(refused: Refused) -> Text { "Refused: {refused.message}.\n" }
+
+// The claims are written in these terms.
+
+// Whether a crate is waiting for each address, and each has room on the floor and among the others.
+spec fn is_legal(game: Game, addresses: [Int]) -> Bool {
+  size = game.crate_size()
+  addresses.size <= game.waiting and every i in 0..addresses.size {
+    game.floor.has_room(addresses[i], size) and is_apart(addresses[..i], addresses[i], size)
+  }
+}
+
+spec fn is_apart(addresses: [Int], at: Int, size: Int) -> Bool {
+  every other in addresses { other + size <= at or at + size <= other }
+}
+
+// Whether this is the earlier game, with just one more crate at each address.
+spec fn has_placed(game: Game, before: Game, addresses: [Int]) -> Bool {
+  (crates, earlier) = (game.floor.crate_list(), before.floor.crate_list())
+  game.level == before.level
+    and game.round == before.round
+    and game.positions == before.positions
+    and game.waiting == before.waiting - addresses.size
+    and earlier.is_prefix_of(crates)
+    and crates.size == earlier.size + addresses.size
+    and every i in 0..addresses.size {
+      crates[earlier.size + i].at == addresses[i]
+        and crates[earlier.size + i].size() == before.crate_size()
+    }
+}
