@@ -21,6 +21,9 @@ pub type Floor {
   claim every row in @rows { cargo.holds_cargo(@bytes, row) }
   claim @stock == @rows.sum(row => row.stock())
 
+  // No crate moves, and the only way out is through the inspection.
+  claim every method except [keep_only] { (old self).crate_list().is_prefix_of(@crate_list()) }
+
 pub type Refusal = off_the_floor | overlaps(Crate)
 
 pub fn Floor.new(size: Size) -> Floor {
@@ -48,6 +51,7 @@ pub fn Floor.place(edit self, at: Int, size: Size, count: Size = 1) fails Refusa
   @stock += length
   @needed = max(@needed, at + length)
   @arrivals += count
+  prove crates_in(@rows) == crates_in(old @rows) + row.crate_list()
 }
 
 // Ships out the crates that don't stay, and inspects each at the door. As in a real heap, their
