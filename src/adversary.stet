@@ -51,7 +51,6 @@ pub fn Positions.waste(self, rows: [Row]) -> Int {
     invariant total == @wasted_by(crates_in(rows[..done]))
 
     proof pins_alternate(self, row)
-    prove crates_in(rows[..done + 1]) == crates_in(rows[..done]) + row.crate_list()
     prove @wasted_by(crates_in(rows[..done + 1])) == total + @wasted_by(row.crate_list())
     pinned = row.select(crate => @pins(crate)) else continue
     proof waste_of_row(pinned, @spacing)
@@ -96,10 +95,6 @@ pub spec fn Positions.is_chosen_after(self, last: Positions, crates: [Crate]) ->
 
 proof fn waste_of_row(row: Row, spacing: Int) {
   claim row.crate_list().sum(crate => spacing - crate.size()) == row.count * spacing - row.stock()
-
-  prove every n in 0..row.count + 1 {
-    row.crate_list()[..n].sum(crate => spacing - crate.size()) == n * (spacing - row.first.size())
-  }
 }
 
 // Positions that are twice as far apart as a row's crates pin every other one of them, or none.
@@ -111,30 +106,10 @@ pub proof fn pins_alternate(positions: Positions, row: Row) {
     pins_repeat(positions, crates[i - 2], crates[i])
   }
 
-  claim row.count == 1 or not (positions.pins(crates[0]) and positions.pins(crates[1])) by {
-    if row.count > 1 { pins_one_of_two(positions, crates[0], crates[1]) }
-  }
+  claim row.count == 1 or not (positions.pins(crates[0]) and positions.pins(crates[1]))
 }
 
 proof fn pins_repeat(positions: Positions, crate: Crate, later: Crate) {
   require later.at == crate.at + positions.spacing, later.end == crate.end + positions.spacing
   claim positions.pins(later) == positions.pins(crate)
-
-  divides(
-    later.at,
-    positions.spacing,
-    crate.at / positions.spacing + 1,
-    crate.at % positions.spacing,
-  )
-  prove positions.first_from(later.at) == positions.first_from(crate.at) + positions.spacing
-}
-
-proof fn pins_one_of_two(positions: Positions, crate: Crate, later: Crate) {
-  require crate.end <= later.at, later.end <= crate.at + positions.spacing
-  claim not (positions.pins(crate) and positions.pins(later))
-
-  (first, second) = (positions.first_from(crate.at), positions.first_from(later.at))
-  prove second - first
-    == (second / positions.spacing - first / positions.spacing) * positions.spacing
-  prove second <= first or second >= first + positions.spacing
 }

@@ -41,7 +41,7 @@ fn pack_part(edit part: [u8], start: Size, row: Row, stencil: Stencil?, block_si
 
   var end = part.size
   while end > 0 {
-    invariant end <= part.size
+    // Everything from `end` on is written.
     invariant every i in end..part.size { is_right(part[i], row, start + i) }
 
     at = (end - 1) / block_size * block_size
@@ -80,11 +80,6 @@ fn parts_of(rows: [Row], part_size: PartSize) -> List<Part> {
 
   var parts = List<Part>()
   for index, row in reverse rows {
-    invariant every part in parts { part.is_in(rows) }
-    invariant every done in index..rows.size {
-      spans(parts, done, rows[done].first.at, rows[done].end())
-    }
-
     length = part_size * row.stride() / cost_per_crate(row)
     var start = row.first.at
     while start < row.end() {
@@ -154,7 +149,6 @@ pub proof fn holds_each_crate(bytes: [u8], row: Row) {
     inside_crate(row, i, 0)
   }
 
-  prove crates[row.count - 1].end == row.end()
   prove every i in 0..row.count {
     every address in crates[i].at..min(crates[i].end, bytes.size) {
       is_right(bytes[address], row, address)

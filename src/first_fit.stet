@@ -90,13 +90,10 @@ proof fn filling_takes_lowest_gaps(
   } by {
     if at < gap {
       room_is_between_crates(before, at, size)
-      prove not is_clear(earlier, at, size)
     } else {
       // One of the crates that went into this gap before it is in the way.
       index = earlier.size + (at - gap) / size
       prove earlier.size <= index < n and crates[index].at <= at < crates[index].end
     }
   }
-
-  prove every n in 0..earlier.size { crates[..n] == earlier[..n] and crates[n] == earlier[n] }
 }

@@ -3,10 +3,7 @@ part proofs/floor
 
 import ./cargo
 import ./crate { Crate }
-import ./row {
-  Row, cover_their_crates, covers_its_crates, crates_in, no_hole_fits, row_is_in_order,
-  stock_of_rows,
-}
+import ./row { Row, cover_their_crates, covers_its_crates, crates_in, no_hole_fits, stock_of_rows }
 
 pub type Floor {
   pub readonly bytes: List<u8>,

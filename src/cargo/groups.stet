@@ -17,6 +17,7 @@ fn Stencil.of(row: Row) -> Stencil? {
   size = row.first.size()
   var cargo = List<u8>(), lanes = List<u8>(), mask = List<u8>()
   for number in 0..side {
+    // Entry j is for byte j % size of crate j / size.
     invariant cargo.size == number * size and lanes.size == cargo.size and mask.size == cargo.size
     invariant every j in 0..cargo.size { cargo[j] == tile_byte(j / size, j % size) }
     invariant every j in 0..cargo.size { lanes[j] == (j / size + j % size) % 8 }
@@ -24,8 +25,6 @@ fn Stencil.of(row: Row) -> Stencil? {
 
     prove every j in number * size..number * size + size {
       j / size == number and j % size == j - number * size
-    } by {
-      divides(j, size, number, j - number * size)
     }
 
     prove every offset in 0..size {
@@ -73,7 +72,6 @@ simd fn pack_groups(edit part: [u8], start: Size, row: Row, stencil: Stencil) {
 
   var group = Group.first(start, row)
   while group.at < part.size {
-    invariant group.is_placed(start, row)
     invariant every i in 0..min(group.at, part.size) { is_right(part[i], row, start + i) }
 
     size = group.size(row, part.size)
@@ -98,7 +96,6 @@ simd fn are_groups_intact(part: [u8], start: Size, row: Row, stencil: Stencil) -
 
   var group = Group.first(start, row)
   while group.at < part.size {
-    invariant group.is_placed(start, row)
     invariant every i in 0..min(group.at, part.size) { is_right(part[i], row, start + i) }
 
     (at, size) = (group.at, group.size(row, part.size))
@@ -206,9 +203,6 @@ proof fn group_cargo(group: Group, size: Int, start: Int, row: Row, stencil: Ste
   } by {
     (j, address) = (group.from + i, start + group.at + i)
     (nth, offset) = (j / row.first.size(), j % row.first.size())
-    prove 0 <= nth < side
-      and 0 <= offset < row.first.size()
-      and j == nth * row.first.size() + offset
     end_to_end(row, address, group.number + nth, offset)
     same_remainder(group.number, nth, row.step)
     numbers_fit(row, address)
@@ -219,11 +213,6 @@ proof fn group_cargo(group: Group, size: Int, start: Int, row: Row, stencil: Ste
 proof fn numbers_fit(row: Row, address: Int) {
   require row.first.at <= address < row.end()
   claim 0 <= row.number_at(address) <= 1 << 56
-
-  index = (address - row.first.at) / row.stride()
-  prove row.first.size() <= row.stride()
-  prove 0 <= index <= row.count - 1
-  mul_monotonic(index, row.count - 1, row.step)
 }
 
 // A row covers the places that its crates would have among all the crates, laid end to end.
@@ -236,12 +225,8 @@ proof fn end_to_end(row: Row, address: Int, number: Int, offset: Int) {
   }
 
   (later, size) = (number - row.first.number, row.first.size())
-  prove later >= 0
   (index, skipped) = (later / row.step, later % row.step)
-  prove later * size == index * row.stride() + skipped * size
-  mul_monotonic(skipped + 1, row.step, size)
   divides(address - row.first.at, row.stride(), index, skipped * size + offset)
-  prove row.covers(address) == (skipped == 0)
   remainders_agree(row.first.number, later, row.step)
 }
 
@@ -250,20 +235,12 @@ proof fn remainders_agree(a: Int, distance: Int, step: Int) {
   claim ((a + distance) % step == a % step) == (distance % step == 0)
 
   sum = a % step + distance % step
-  if sum < step {
-    divides(a + distance, step, a / step + distance / step, sum)
-  } else {
-    divides(a + distance, step, a / step + distance / step + 1, sum - step)
-  }
+  if sum < step { divides(a + distance, step, a / step + distance / step, sum) }
 }
 
 proof fn same_remainder(number: Int, nth: Int, step: Int) {
   require number >= 0, nth >= 0, step > 0, number % side == 0, side % step == 0
   claim (number + nth) % step == nth % step
-
-  prove number == number / side * (side / step) * step
-
-  divides(number + nth, step, number / side * (side / step) + nth / step, nth % step)
 }
 
 proof fn group_entry(number: Size, nth: Int, offset: Int) {

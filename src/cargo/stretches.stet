@@ -29,14 +29,10 @@ inline fn Stretch.next(self, size: Size, start: Size, row: Row) -> Stretch {
   claim every i in @at + size..result.at { not row.covers(start + i) }
 
   if @offset + size < row.first.size() {
-    proof same_crate(row, start + @at, size)
     return Stretch { at: @at + size, number: @number, offset: @offset + size }
   }
 
   proof following_crate(row, start + @at)
-  prove every i in @at + size..@at + row.stride() - @offset { not row.covers(start + i) } by {
-    same_crate(row, start + @at, i - @at)
-  }
 
   Stretch { at: @at + row.stride() - @offset, number: @number + row.step, offset: 0 }
 }
@@ -49,7 +45,6 @@ simd fn pack_stretches(edit part: [u8], start: Size, row: Row) {
 
   var stretch = Stretch.first(start, row)
   while stretch.at < part.size {
-    invariant stretch.is_placed(start, row)
     invariant every i in 0..min(stretch.at, part.size) { is_right(part[i], row, start + i) }
 
     (at, size) = (stretch.at, stretch.size(row, part.size))
@@ -89,7 +84,6 @@ simd fn are_stretches_intact(part: [u8], start: Size, row: Row) -> Bool {
 
   var stretch = Stretch.first(start, row)
   while stretch.at < part.size {
-    invariant stretch.is_placed(start, row)
     invariant every i in 0..min(stretch.at, part.size) { is_right(part[i], row, start + i) }
 
     (at, size) = (stretch.at, stretch.size(row, part.size))
@@ -168,11 +162,7 @@ proof fn stretch_cargo(stretch: Stretch, size: Int, start: Int, row: Row) {
     }
   } by {
     same_crate(row, start + stretch.at, i)
-    tile_entry(stretch.number % side, stretch.offset % side + i)
     same_tile(stretch.number, stretch.offset, i)
-    prove row.covers(start + stretch.at + i)
-    prove first_tile.lanes[from + i] == lane(stretch.number, stretch.offset + i)
-    prove first_tile.cargo[from + i] == hash(stretch.number % side + 1, (stretch.offset + i) % side)
     prove cargo_at(stretch.number, stretch.offset + i) == salted(
       first_tile.cargo[from + i],
       first_tile.lanes[from + i],

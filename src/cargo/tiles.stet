@@ -67,12 +67,9 @@ pub proof fn tiles_differ(number: Size, offset: Size, other_number: Size, other_
 
   // The salts differ in some lane, and one of the eight bytes is in it.
   scramble_loses_nothing(tile_id(number, offset), tile_id(other_number, other_offset))
-  prove tile_id(number, offset) != tile_id(other_number, other_offset)
-  prove salt(number, offset) != salt(other_number, other_offset)
-  k = range_list(0, 8)
-      .first_where(k => salt(number, offset)[k] != salt(other_number, other_offset)[k])
-    else 0
-  prove salt(number, offset)[k] != salt(other_number, other_offset)[k]
+  (ours, theirs) = (salt(number, offset), salt(other_number, other_offset))
+  k = range_list(0, 8).first_where(k => ours[k] != theirs[k]) else 0
+  prove ours[k] != theirs[k]
   i = (k + 8 - (number + offset) % 8) % 8
   prove lane(number, offset + i) == k and lane(other_number, other_offset + i) == k
   same_tile(number, offset, i)
@@ -86,9 +83,10 @@ pub proof fn tiles_differ(number: Size, offset: Size, other_number: Size, other_
 proof fn scramble_loses_nothing(a: u64, b: u64) {
   claim if scramble(a) == scramble(b) { a == b }
 
+  // Each can be worked out from its scrambled form.
   unmix(fold(a))
-  unmix(fold(b))
   folds_back(a)
+  unmix(fold(b))
   folds_back(b)
 }
 
@@ -96,7 +94,6 @@ proof fn unmix(seed: u64) {
   claim fold(fold(fold(mix(seed))) *% 0x3196_42b2_d24d_8ec3) *% 0x96de_1b17_3f11_9089 == seed
 
   folds_back(mix(seed))
-  folds_back(seed *% 0xbf58_476d_1ce4_e5b9)
   multiplies_back(seed, 0xbf58_476d_1ce4_e5b9, 0x96de_1b17_3f11_9089)
   multiplies_back(fold(seed *% 0xbf58_476d_1ce4_e5b9), 0x94d0_49bb_1331_11eb, 0x3196_42b2_d24d_8ec3)
 }
@@ -106,18 +103,12 @@ proof fn folds_back(word: u64) { claim fold(fold(word)) == word }
 proof fn multiplies_back(word: u64, factor: u64, inverse: u64) {
   require factor * inverse % (1 << 64) == 1
   claim word *% factor *% inverse == word
-
-  (carry, excess) = (word * factor / (1 << 64), factor * inverse / (1 << 64))
-  prove (word *% factor) == word * factor - carry * (1 << 64)
-  prove (word *% factor) * inverse == word + (word * excess - carry * inverse) * (1 << 64)
 }
 
 proof fn same_tile(number: Size, offset: Size, i: Size) {
   require offset % side + i < side, offset + i <= 1 << 56
   claim (offset + i) % side == offset % side + i
   claim salt(number, offset + i) == salt(number, offset)
-
-  prove (offset + i) / side == offset / side
 }
 
 // The first tile's byte for this number and offset.
@@ -130,6 +121,4 @@ proof fn tile_entry(number: Int, offset: Int) {
   require 0 <= number < side, 0 <= offset < side
   claim first_tile.cargo[number * side + offset] == tile_byte(number, offset)
   claim first_tile.lanes[number * side + offset] == (number + offset) % 8
-
-  divides(number * side + offset, side, number, offset)
 }

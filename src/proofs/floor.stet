@@ -10,10 +10,6 @@ proof fn crates_are_apart(rows: [Row]) {
   crates_are_apart(earlier)
   prove every j in 0..last.count {
     is_clear(last.crate_list()[..j], last.crate_list()[j].at, last.first.size())
-  } by {
-    prove every i in 0..j { last.crate_list()[i].end <= last.crate_list()[j].at } by {
-      row_is_in_order(last, i, j)
-    }
   }
 
   prove every crate in last.crate_list() {
@@ -27,8 +23,6 @@ proof fn crates_are_apart(rows: [Row]) {
 
     clear_of_rows(earlier, crate.at, crate.size())
   }
-
-  prove crates_in(rows) == crates_in(earlier) + last.crate_list()
 }
 
 proof fn clear_of_rows(rows: [Row], at: Int, size: Int) {

@@ -6,9 +6,6 @@ pub proof fn same_crate(row: Row, address: Int, distance: Int) {
   require row.first.at <= address, 0 <= distance, row.offset_at(address) + distance < row.stride()
   claim row.number_at(address + distance) == row.number_at(address)
   claim row.offset_at(address + distance) == row.offset_at(address) + distance
-
-  index = (address - row.first.at) / row.stride()
-  divides(address + distance - row.first.at, row.stride(), index, row.offset_at(address) + distance)
 }
 
 pub proof fn following_crate(row: Row, address: Int) {
@@ -95,7 +92,6 @@ proof fn half_agrees(row: Row, half: Row, from: Int, address: Int) {
   claim half.agrees_at(row, address)
 
   index = (address - half.first.at) / half.stride()
-  prove half.stride() == 2 * row.stride() and row.first.size() <= row.stride()
   divides(address - row.first.at, row.stride(), 2 * index + from, half.offset_at(address))
 }
 
@@ -112,8 +108,6 @@ pub proof fn inside_crate(row: Row, index: Int, address: Int) {
       and row.offset_at(address) == address - crate.at
   }
 
-  mul_monotonic(index, row.count - 1, row.stride())
-  prove row.first.size() <= row.stride()
   if crate.covers(address) {
     divides(address - row.first.at, row.stride(), index, address - crate.at)
   }
@@ -122,16 +116,8 @@ pub proof fn inside_crate(row: Row, index: Int, address: Int) {
 pub proof fn covers_its_crates(row: Row, address: Int) {
   claim row.covers(address) == any crate in row.crate_list() { crate.covers(address) }
 
-  prove every i in 0..row.count {
-    if row.crate_list()[i].covers(address) { row.covers(address) }
-  } by {
-    inside_crate(row, i, address)
-  }
-
   if row.covers(address) {
     index = (address - row.first.at) / row.stride()
-    prove row.first.size() <= row.stride()
-    prove 0 <= index < row.count
     prove row.crate_list()[index].covers(address)
   }
 }
@@ -144,16 +130,7 @@ pub proof fn cover_their_crates(rows: [Row], address: Int) {
     earlier = rows[..rows.size - 1]
     cover_their_crates(earlier, address)
     covers_its_crates(last, address)
-    prove crates_in(rows) == crates_in(earlier) + last.crate_list()
   }
-}
-
-pub proof fn row_is_in_order(row: Row, earlier: Int, later: Int) {
-  require 0 <= earlier < later < row.count
-  claim row.crate_list()[earlier].end <= row.crate_list()[later].at
-
-  mul_monotonic(earlier + 1, later, row.stride())
-  prove row.first.size() <= row.stride()
 }
 
 pub proof fn stock_of_rows(rows: [Row]) {
@@ -162,14 +139,9 @@ pub proof fn stock_of_rows(rows: [Row]) {
   if rows.last() is some(last) {
     stock_of_rows(rows[..rows.size - 1])
     stock_of_row(last)
-    prove crates_in(rows) == crates_in(rows[..rows.size - 1]) + last.crate_list()
   }
 }
 
-pub proof fn stock_of_row(row: Row) {
+proof fn stock_of_row(row: Row) {
   claim row.stock() == row.crate_list().sum(crate => crate.size())
-
-  prove every n in 0..row.count + 1 {
-    row.crate_list()[..n].sum(crate => crate.size()) == n * row.first.size()
-  }
 }
