@@ -17,6 +17,7 @@
 5. Between rounds, the crates that cover the adversary's positions stay, and all the others leave.
 6. The same moves always earn the same score.
 7. The built-in player always takes the lowest gap that fits.
+8. Each crate is inspected as it leaves, and any byte that has changed stops the program.
 
 ## Other rules
 - The floor that you needed runs from byte 0 to the end of the furthest crate that you ever placed.

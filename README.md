@@ -51,26 +51,44 @@ is done with vectors, on all the cores. Nearly all of the memory is the floor th
 | `--stock 16777216 --rounds 24` | 25,165,823 | 22 ms | 90 ms | 207 MB |
 
 ## What's proved
-These hold whenever a move returns. It isn't proved that the program never panics.
+These hold whenever a move returns. It isn't proved that the program never panics, or that a move
+ends. The proofs trust the compiler, and that a loop on several cores does what a plain loop would.
 - No two crates overlap, and none hangs off the floor.
-- Putting a crate down moves no other crate.
-- A crate is refused exactly when it would overlap another or hang off the floor. A refusal changes
-  nothing in the game, even partway through a line of addresses.
-- The stock never exceeds the limit, even counting the crates that are waiting.
-- Between rounds the crate size doubles, and no byte of the floor changes. After the last round, the
-  floor is empty.
-- `fit` takes the lowest gap that fits, and a game is jammed only if there's no gap.
+- A crate never moves, and holds the bytes that it arrived with for as long as it's on the floor.
+  That covers the code that writes them with vectors, on all the cores.
+- Each crate that leaves is inspected first, and the inspection passes exactly when every one of its
+  bytes is right. Eight bytes in a row from one tile of cargo (256 bytes each of 256 crates) never
+  pass for the bytes at the same place in another.
+- A crate is refused exactly when it would overlap another or hang off the floor. A line of
+  addresses is accepted exactly when a crate is waiting for each and they all have room, and then
+  each goes where it was asked to. A refusal changes nothing in the game, even partway through a
+  line. Reading the addresses from what's typed is only tested.
+- The stock, which is the crates' total size, never exceeds the limit, even counting the crates that
+  are waiting. Each round has as many crates as the limit allows.
+- The adversary picks the half of its positions that wastes more, or the shifted half on a tie. The
+  waste is the spacing less the crate's size, added up over the crates that cover a position.
+- Between rounds, exactly the crates that cover a position stay, and they stay where they are. The
+  crate size doubles, and no byte of the floor changes. After the last round, the floor is empty.
+- `fit` and `auto` give each crate the lowest gap that fits, though `auto` fills a gap in one move.
+  A game is jammed only if there's no gap, and `auto` never is.
+- A finished game's score is 1000 times the bound, divided by the floor needed and rounded down. The
+  bound is the formula in NOTES.md. A jammed game scores 0.
+
+`stet prove --list-claims` lists the claims. The compiler also checks that no move, and no answer to
+a line, uses the clock, random numbers or any other input.
+
+## What's checked as it runs
+The inspection still reads every byte of each crate that leaves, and stops the program if one is
+wrong. Given the proofs, that would take a fault in the compiler or the machine.
 
 ## What's only tested
-- A crate holds the bytes that it arrived with for as long as it's on the floor. Each is also
-  inspected as it leaves, at run time.
-- Between rounds, exactly the crates that cover a position stay, and they stay where they are.
-- `auto` fills a gap in one move, with the same result as placing its crates one at a time. It's
-  compared with a plain version in src/plain.tests, crate for crate and byte for byte.
-- The same moves earn the same score. The compiler also checks that no move uses the clock, random
-  numbers or any other input.
-- The adversary picks the positions that waste more, and the score is as described. Whole games are
-  compared with a plain model.
+- The same moves earn the same score, when a game is played again.
+- Other wrong bytes are unlikely to look right. Cargo comes from a hash, so one wrong byte has about
+  1 chance in 256 of being the right one. Fewer than eight bytes from another tile, or a run of
+  smaller crates, are only tried on samples.
 - Nobody can beat the bound (by trying every play in the smallest games, and random plays in larger
   ones), and it can be met in every game that fits on a screen.
-- The commands, the messages and the pictures.
+- The built program gives the untuned one's output on the largest games, on one core or several, and
+  finishes the harbor in seconds. Whole games are also compared with two plain models.
+- The commands, the messages and the pictures. That includes how many crates `fit 5` places, that a
+  game by hand moves on when a round is over, and the numbers that are printed.
