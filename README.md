@@ -57,8 +57,8 @@ ends. The proofs trust the compiler, and that a loop on several cores does what 
 - A crate never moves, and holds the bytes that it arrived with for as long as it's on the floor.
   That covers the code that writes them with vectors, on all the cores.
 - Each crate that leaves is inspected first, and the inspection passes exactly when every one of its
-  bytes is right. Eight bytes in a row from one tile of cargo (256 bytes each of 256 crates) never
-  pass for the bytes at the same place in another.
+  bytes is right. Cargo is made in tiles, of 256 bytes for each of 256 crates. Eight bytes in a row
+  of one crate, within one tile, never pass for the bytes at the same place in another tile.
 - A crate is refused exactly when it would overlap another or hang off the floor. A line of
   addresses is accepted exactly when a crate is waiting for each and they all have room, and then
   each goes where it was asked to. A refusal changes nothing in the game, even partway through a
