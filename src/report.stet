@@ -1,4 +1,5 @@
 // Results in words and numbers.
+import unicode
 import ./adversary { Positions }
 import ./first_fit
 import ./game { Game }
@@ -49,10 +50,6 @@ pub fn first_fit_game(level: Level) -> Text uses nothing {
     rows.push(row)
   }
 
-  var text = heading(level) + "\n"
-  for row in rows {
-    text.add(List.filled_by(row.size, i => row[i].pad_start(rows[0][i].size)).join("  ") + "\n")
-  }
-
-  "{text}\n{outcome(game)}"
+  columns = unicode.format_table(rows, [unicode.Align.right; 5])
+  "{heading(level)}\n{columns}\n{outcome(game)}"
 }
