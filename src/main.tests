@@ -57,6 +57,13 @@ test "a game is played from standard input, and mistakes cost nothing" with scen
   })
 }
 
+test "moves that are separated by tabs are echoed legibly" with scenarios {
+  with_tool(() => {
+    expect run_command("play", input: "0\t1\t2\n").stdout
+      .contains("> 0 1 2\nRound 1 of 3: 5 crates")
+  })
+}
+
 test "the end of the input leaves the game" with scenarios {
   with_tool(() => {
     result = run_command("play depot", input: "0 1")
