@@ -64,6 +64,17 @@ test "moves that are separated by tabs are echoed legibly" with scenarios {
   })
 }
 
+test "what's echoed is safe to show, and plays the same game again" with scenarios {
+  between = Char(u8(each(0..128)))
+  with_tool(() => {
+    record = run_command("play", input: "0{between}1\n").stdout
+    expect record.chars.all(c => c == '\n' or not c.is_unsafe_to_print())
+
+    echoed = record.lines().filter_map(line => line.strip_prefix("> "))
+    expect run_command("play", input: echoed.join("\n")).stdout == record
+  })
+}
+
 test "the end of the input leaves the game" with scenarios {
   with_tool(() => {
     result = run_command("play depot", input: "0 1")
