@@ -51,7 +51,7 @@ fn play(level: Level) {
     typed = input.read_line()
     line = if typed is some(bytes) { bytes.utf8_lossy() } else { "quit" }
     if typed is none or not Terminal.is_terminal(:input) {
-      io.write_stdout("{printf.replace_control_chars(line)}\n")
+      io.write_stdout("{printf.replace_control_chars(line.words().list().join(" "))}\n")
     }
 
     io.write_stdout(session.respond(line))
