@@ -36,6 +36,7 @@ test "a game that can't be set up is refused" with scenarios {
   with_tool(() => {
     result = run_command("auto --stock 12 --rounds 3")
     expect result.exit_code == 2 and result.stderr.contains("a multiple of 8")
+    expect run_command("auto --stock 3 --rounds 1").stderr.contains("for 1 round, --stock")
     for arguments in ["auto attic", "auto --stock 0", "auto --rounds 0", "auto --rounds 25"] {
       expect run_command(arguments).exit_code == 2
     }
