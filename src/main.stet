@@ -2,6 +2,7 @@
 import cli
 import io
 import printf
+import system
 import terminal
 import ./level { Level, Preset, Rounds, StockLimit }
 import ./picture { Palette }
@@ -25,9 +26,10 @@ Choice is cli.Cli { level as "LEVEL" }
 fn Choice.to_level(self, usual: Preset) -> Level fails cli.Error {
   preset = (@level else usual).level
   rounds = @rounds else preset.rounds
+  length = system.unquoted_line(rounds.with_noun("round", "rounds"))
   Level.of(@stock else preset.stock_limit, rounds) else fail cli.invalid(
     "warehouse",
-    "for {rounds} rounds, --stock has to be a multiple of {1 << rounds}, twice the largest crate",
+    "for {length}, --stock has to be a multiple of {1 << rounds}, twice the largest crate",
   )
 }
 
