@@ -45,3 +45,11 @@ STET_CORES=1 "$PROGRAM" auto --stock 12582912 --rounds 22 | cmp - out
 printf 'fit 255\npeek\n' | expect_sum '4265167870 4811' play --stock 256 --rounds 1
 printf 'fit all\npeek\nfit all\npeek\nfit all\npeek\nfit all\npeek\n' |
   expect_sum '3832412646 7000' play hangar
+
+# Output that can't be written is reported, with exit code 1.
+for arguments in 'auto' 'play' '--help' 'play --help'; do
+  code=0
+  "$PROGRAM" $arguments < /dev/null > /dev/full 2> out || code=$?
+  [ "$code" = 1 ] || { echo "'$arguments' exited with $code on a full disk"; exit 1; }
+  expect_text 'the disk is full'
+done
