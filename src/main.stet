@@ -61,7 +61,14 @@ fn play(level: Level) {
 }
 
 fn run() {
-  match cli.read<Command>("warehouse") {
+  // If cli printed the help, a failure to write it would end the program with 101.
+  command = cli.read<Command>("warehouse", prints_help: false) catch e {
+    if e.reason is not :help { fail e }
+    for line in e.help { io.write_stdout("{line}\n") }
+    return
+  }
+
+  match command {
     :play(choice) => play(choice.to_level(:shed))
     :auto(choice) => io.write_stdout(report.first_fit_game(choice.to_level(:harbor)))
   }
