@@ -70,7 +70,10 @@ ends. The proofs trust the compiler, and that a loop on several cores does what 
 - Between rounds, exactly the crates that cover a position stay, and they stay where they are. The
   crate size doubles, and no byte of the floor changes. After the last round, the floor is empty.
 - `fit` and `auto` give each crate the lowest gap that fits, though `auto` fills a gap in one move.
-  A game is jammed only if there's no gap, and `auto` never is.
+  `fit 5` places five, unless it's refused or the floor jams. A game is jammed only if there's no
+  gap, and `auto` never is.
+- A line that isn't a move changes nothing in the game. When a round is over, the adversary takes
+  its turn before the next line is read.
 - A finished game's score is 1000 times the bound, divided by the floor needed and rounded down. The
   bound is the formula in NOTES.md. A jammed game scores 0.
 
@@ -90,5 +93,4 @@ wrong. Given the proofs, that would take a fault in the compiler or the machine.
   ones), and it can be met in every game that fits on a screen.
 - The built program gives the untuned one's output on the largest games, on one core or several, and
   finishes the harbor in seconds. Whole games are also compared with two plain models.
-- The commands, the messages and the pictures. That includes how many crates `fit 5` places, that a
-  game by hand moves on when a round is over, and the numbers that are printed.
+- Which command a line stands for, the messages and the pictures, including the numbers in them.

@@ -31,8 +31,9 @@ pub fn outcome(game: Game) -> Text {
 
 // Has first fit play a whole game, and reports on each round.
 pub fn first_fit_game(level: Level) -> Text uses nothing {
-  // First fit is never jammed.
+  // First fit is never jammed, and makes all of the moves.
   claim before Game.end_round(game) { game.phase is :round_over }
+  claim before Game.place(game, at, _) { game.floor.is_lowest_gap(at, game.crate_size()) }
 
   var game = Game.new(level)
   var rows: List<List<Text>> = [["round", "crate size", "arrived", "shipped out", "floor needed"]]

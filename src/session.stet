@@ -26,6 +26,12 @@ pub fn Session.welcome(self) -> Text {
 pub fn Session.respond(edit self, line: Str) -> Text uses nothing {
   require not @is_over()
 
+  // Only a move changes the game.
+  claim request.parse(line) is some(:put(_) | :fit(_) | :fit_all) or identical(@game, old @game)
+
+  // The player is never left waiting for the adversary.
+  claim if old @game.phase is not :round_over { @game.phase is not :round_over }
+
   wanted = request.parse(line) else return "Type an address, or `help` for the commands.\n"
   match wanted {
     :put(addresses) => @put(addresses)
@@ -52,11 +58,18 @@ fn Session.put(edit self, addresses: [Int]) -> Text {
 }
 
 fn Session.fit(edit self, count: Int) -> Text {
-  claim if count > old @game.waiting { identical(self, old self) }
+  proved require count >= 0
+  claim if count > old @game.waiting { identical(self, old self) } else { Session.move_on called }
+  claim before Game.place(game, at, _) { game.floor.is_lowest_gap(at, game.crate_size()) }
+  claim before Session.move_on(session) {
+    session.game.waiting == old @game.waiting - count or session.game.phase is :jammed
+  }
 
   check_waiting(@game, count) catch refused { return refusal(refused) }
   var addresses = List<Text>()
   while addresses.size < count and @game.phase is :placing(_) {
+    invariant addresses.size <= count and @game.waiting == old @game.waiting - addresses.size
+
     addresses.push("{first_fit.place(edit @game)}")
   }
 
@@ -65,6 +78,11 @@ fn Session.fit(edit self, count: Int) -> Text {
 
 // Takes any turns that the adversary is due, and shows where that leaves the player.
 fn Session.move_on(edit self) -> Text {
+  claim @game.phase is not :round_over and Game.place never called
+  claim if old @game.phase is not :round_over { identical(self, old self) }
+  claim @game.level == old @game.level and @game.round >= old @game.round
+  claim @game.floor.bytes == old @game.floor.bytes and @game.floor.needed == old @game.floor.needed
+
   var text = ""
   while @game.phase is :round_over {
     text.add(if @game.is_last_round() { @last_look() } else { @shipment() })
