@@ -51,8 +51,9 @@ is done with vectors, on all the cores. Nearly all of the memory is the floor th
 | `--stock 16777216 --rounds 24` | 25,165,823 | 22 ms | 90 ms | 207 MB |
 
 ## What's proved
-These hold whenever a move returns. It isn't proved that the program never panics, or that a move
-ends. The proofs trust the compiler, and that a loop on several cores does what a plain loop would.
+These hold unless the program panics, and it isn't proved that it never does. The proofs trust the
+compiler, and that a loop on several cores does what a plain loop would.
+- No line that's typed, and no game of `auto`, runs forever.
 - No two crates overlap, and none hangs off the floor.
 - A crate never moves, and holds the bytes that it arrived with for as long as it's on the floor.
   That covers the code that writes them with vectors, on all the cores.

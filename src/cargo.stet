@@ -67,8 +67,19 @@ pub fn are_intact(bytes: [u8], rows: [Row], part_size: PartSize = 1 << 20) -> Bo
   if rows.sum(row => row.count * cost_per_crate(row)) <= part_size {
     parts.all(part => part.is_intact(bytes, rows, stencils))  // It isn't worth starting threads.
   } else {
-    not parallel.map(parts, part => part.is_intact(bytes, rows, stencils)).has(false)
+    are_intact_on_all_cores(parts, bytes, rows, stencils)
   }
+}
+
+// A parallel loop is only proved to end if nothing in its function can panic.
+fn are_intact_on_all_cores(parts: [Part], bytes: [u8], rows: [Row], stencils: [Stencil?]) -> Bool {
+  proved require stencils.size == rows.size and every part in parts {
+    part.is_in(rows) and part.end <= bytes.size and suits(stencils[part.index], rows[part.index])
+  }
+
+  claim result == every part in parts { part.holds(bytes, rows) }
+
+  not parallel.map(parts, part => part.is_intact(bytes, rows, stencils)).has(false)
 }
 
 // The newest row goes first, while it's still in the cache.
@@ -107,6 +118,7 @@ data Part { index: Size, start: Size, end: Size }
 
 fn Part.is_intact(self, bytes: [u8], rows: [Row], stencils: [Stencil?]) -> Bool {
   proved require @is_in(rows)
+    and @end <= bytes.size
     and stencils.size == rows.size
     and suits(stencils[@index], rows[@index])
   claim result == @holds(bytes, rows)

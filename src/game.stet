@@ -142,6 +142,11 @@ fn phase_of(floor: Floor, waiting: Size, size: Size, search_from: Size) -> Phase
   if floor.find_gap(size, search_from) is some(gap) { :placing(gap) } else { :jammed }
 }
 
+// This counts the round that's being played.
+pub spec fn Game.rounds_left(self) -> Int {
+  if @phase is :finished { 0 } else { @level.rounds - @round + 1 }
+}
+
 spec fn describes(phase: Phase, floor: Floor, waiting: Int, size: Int) -> Bool {
   match phase {
     :placing(gap) => waiting > 0 and floor.is_lowest_gap(gap, size)

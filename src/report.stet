@@ -31,6 +31,8 @@ pub fn outcome(game: Game) -> Text {
 
 // Has first fit play a whole game, and reports on each round.
 pub fn first_fit_game(level: Level) -> Text uses nothing {
+  claim terminates
+
   // First fit is never jammed, and makes all of the moves.
   claim before Game.end_round(game) { game.phase is :round_over }
   claim before Game.place(game, at, _) { game.floor.is_lowest_gap(at, game.crate_size()) }
@@ -41,6 +43,7 @@ pub fn first_fit_game(level: Level) -> Text uses nothing {
     // Each round begins with a stock limit's worth of fresh floor.
     invariant game.level == level
     invariant game.phase is :finished or game.floor.needed <= level.stock_limit * (game.round - 1)
+    decreases game.rounds_left()
 
     var row = [game.round, game.crate_size(), game.waiting].map(n => n.with_commas())
     first_fit.play_round(edit game)

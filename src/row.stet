@@ -5,13 +5,13 @@ import ./crate { Crate }
 
 // A row arrives as crates of one size that are put down end to end, and so have consecutive
 // numbers. Each shipment takes every other one, and `step` is then how far apart their numbers are.
-// All of its addresses and numbers fit in a Size.
+// Its addresses and numbers are no larger than a list can be, so a walk along it can't overflow.
 pub data Row { first: Crate, count: Size, step: Size }
   where count > 0
     and step > 0
-    and step * (first.end - first.at) <= 1 << 56
-    and first.at + count * (step * (first.end - first.at)) <= 1 << 56
-    and first.number + (count - 1) * step <= 1 << 56
+    and step * (first.end - first.at) <= 1 << 48
+    and first.at + count * (step * (first.end - first.at)) <= 1 << 48
+    and first.number + (count - 1) * step <= 1 << 48
 
 pub fn Row.of(crate: Crate) -> Row { Row { first: crate, count: 1, step: 1 } }
 

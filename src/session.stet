@@ -25,6 +25,7 @@ pub fn Session.welcome(self) -> Text {
 
 pub fn Session.respond(edit self, line: Str) -> Text uses nothing {
   require not @is_over()
+  claim terminates
 
   // Only a move changes the game.
   claim request.parse(line) is some(:put(_) | :fit(_) | :fit_all) or identical(@game, old @game)
@@ -85,6 +86,8 @@ fn Session.move_on(edit self) -> Text {
 
   var text = ""
   while @game.phase is :round_over {
+    decreases @game.rounds_left()
+
     text.add(if @game.is_last_round() { @last_look() } else { @shipment() })
     @game.end_round()
   }

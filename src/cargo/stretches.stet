@@ -6,7 +6,7 @@ part of cargo
 data Stretch { at: Size, number: Size, offset: Size }
 
 inline fn Stretch.first(start: Size, row: Row) -> Stretch {
-  proved require row.first.at <= start
+  proved require row.first.at <= start <= row.end()
   claim result.is_placed(start, row)
   claim every i in 0..result.at { not row.covers(start + i) }
 
@@ -24,7 +24,7 @@ inline fn Stretch.next(self, size: Size, start: Size, row: Row) -> Stretch {
   proved require row.first.at <= start
     and @number == row.number_at(start + @at)
     and @offset == row.offset_at(start + @at)
-  proved require @offset + size <= row.stride()
+  proved require @offset + size <= row.stride() and start + @at <= row.end()
   claim result.is_placed(start, row) and result.at >= @at + size
   claim every i in @at + size..result.at { not row.covers(start + i) }
 
