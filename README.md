@@ -77,6 +77,7 @@ compiler, and that a loop on several cores does what a plain loop would.
   its turn before the next line is read.
 - A finished game's score is 1000 times the bound, divided by the floor needed and rounded down. The
   bound is the formula in NOTES.md. A jammed game scores 0.
+- Nobody can beat the bound, however they play, so no score is over 1000.
 
 `stet prove --list-claims` lists the claims. The compiler also checks that no move, and no answer to
 a line, uses the clock, random numbers or any other input.
@@ -90,8 +91,7 @@ wrong. Given the proofs, that would take a fault in the compiler or the machine.
 - Other wrong bytes are unlikely to look right. Cargo comes from a hash, so one wrong byte has about
   1 chance in 256 of being the right one. Fewer than eight bytes from another tile, or a run of
   smaller crates, are only tried on samples.
-- Nobody can beat the bound (by trying every play in the smallest games, and random plays in larger
-  ones), and it can be met in every game that fits on a screen.
+- The bound can be met, in every game that fits on a screen.
 - The built program gives the untuned one's output on the largest games, on one core or several, and
   finishes the harbor in seconds. Whole games are also compared with two plain models.
 - Which command a line stands for, the messages and the pictures, including the numbers in them.

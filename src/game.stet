@@ -1,7 +1,14 @@
 // One game, from its first crate to its score. It's a plain value, which only moves can change.
+part proofs/game
+
 import ./adversary { Positions }
-import ./floor { Floor, Refusal }
+import ./crate { Crate }
+import ./floor {
+  Floor, Refusal, crates_hold_their_cargo, no_crates_overlap, placing_adds_crates,
+  stock_is_the_crates,
+}
 import ./level { Level }
+import ./row { divides }
 
 pub type Phase =
   | placing(lowest_gap: Size)  // A crate is waiting, and this is the first place where it fits.
@@ -34,6 +41,14 @@ pub type Game {
   // A row's crates are on consecutive positions, so the adversary keeps every other one.
   claim every row in @floor.rows { row.count == 1 or row.stride() == @positions.spacing }
 
+  // Nobody can beat the bound. Each crate takes up a position, and by the end of a round there are
+  // enough of them to span the stock limit, and half of it again for each doubling.
+  claim if @phase is :finished { @floor.needed >= @level.bound() }
+  claim are_pinned(@floor.crate_list(), @positions)
+  claim @phase is :finished
+    or 2 * (@floor.crate_list().size + @waiting) * @positions.spacing
+      >= @level.stock_limit * (@round + 1)
+
 pub fn Game.new(level: Level) -> Game uses nothing {
   claim result.level == level and result.round == 1 and result.waiting == level.stock_limit
   claim result.floor.rows.is_empty() and result.floor.needed == 0 and result.floor.arrivals == 0
@@ -64,6 +79,12 @@ pub fn Game.place(edit self, at: Int, count: Size = 1) fails Refusal uses nothin
   :placing(lowest_gap) = @phase else panic("a crate is waiting")
   @floor.place(at, @positions.spacing, count)
   @waiting -= count
+  proof placing_adds_crates(@floor, old @floor, at, @positions.spacing, count)
+  prove every crate in @floor.crate_list() {
+    if crate.size() == @positions.spacing { @positions.pins(crate) }
+  } by {
+    full_size_crate_is_pinned(@positions, crate)
+  }
 
   // Nothing leaves during a round, so no lower gap can have opened.
   @phase = phase_of(@floor, @waiting, @positions.spacing, lowest_gap)
@@ -97,6 +118,8 @@ pub fn Game.end_round(edit self) uses nothing {
   }
 
   if @is_last_round() {
+    proof pinned_crates_need_floor(@floor, @positions)
+    prove @floor.needed >= @level.bound()
     @floor.keep_only(_ => false)
     @phase = :finished
     return
@@ -111,16 +134,30 @@ pub fn Game.end_round(edit self) uses nothing {
     adversary.pins_alternate(positions, row)
   }
 
+  proof chosen_half_wastes_enough(positions, @positions, @floor.crate_list())
+  proof stock_is_the_crates(@floor)
+  spec waste = positions.wasted_by(@floor.crate_list())
+  prove 2 * waste >= @level.stock_limit * @round
   @floor.keep_only(crate => positions.pins(crate))
+  proof stock_is_the_crates(@floor)
+  proof waste_is_the_rest(positions, @floor.crate_list())
+  prove waste == @floor.crate_list().size * positions.spacing - @floor.stock
   @round += 1
   @positions = positions
   @waiting = adversary.crates_to_send(@level.stock_limit, @floor.stock, positions.spacing)
+  proof nothing_is_lost_to_rounding(
+    @level,
+    @round,
+    positions.spacing,
+    @floor.crate_list().size + @waiting,
+  )
   @phase = phase_of(@floor, @waiting, positions.spacing, 0)
 }
 
 // A game that hasn't ended has no score yet.
 pub fn Game.score(self) -> Int? uses nothing {
   claim (result is none) == (@phase is :placing(_) | :round_over)
+  claim if result is some(score) { 0 <= score <= 1000 }
   claim if @phase is :jammed { result == 0 }
   claim if @phase is :finished {
     result is some(score)
@@ -145,6 +182,10 @@ fn phase_of(floor: Floor, waiting: Size, size: Size, search_from: Size) -> Phase
 // This counts the round that's being played.
 pub spec fn Game.rounds_left(self) -> Int {
   if @phase is :finished { 0 } else { @level.rounds - @round + 1 }
+}
+
+spec fn are_pinned(crates: [Crate], positions: Positions) -> Bool {
+  every crate in crates { positions.pins(crate) and crate.size() <= positions.spacing }
 }
 
 spec fn describes(phase: Phase, floor: Floor, waiting: Int, size: Int) -> Bool {
