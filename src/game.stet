@@ -82,8 +82,6 @@ pub fn Game.place(edit self, at: Int, count: Size = 1) fails Refusal uses nothin
   proof placing_adds_crates(@floor, old @floor, at, @positions.spacing, count)
   prove every crate in @floor.crate_list() {
     if crate.size() == @positions.spacing { @positions.pins(crate) }
-  } by {
-    full_size_crate_is_pinned(@positions, crate)
   }
 
   // Nothing leaves during a round, so no lower gap can have opened.
@@ -119,7 +117,6 @@ pub fn Game.end_round(edit self) uses nothing {
 
   if @is_last_round() {
     proof pinned_crates_need_floor(@floor, @positions)
-    prove @floor.needed >= @level.bound()
     @floor.keep_only(_ => false)
     @phase = :finished
     return
@@ -136,12 +133,11 @@ pub fn Game.end_round(edit self) uses nothing {
 
   proof chosen_half_wastes_enough(positions, @positions, @floor.crate_list())
   proof stock_is_the_crates(@floor)
-  spec waste = positions.wasted_by(@floor.crate_list())
-  prove 2 * waste >= @level.stock_limit * @round
+
+  // The waste so far is at least half the stock limit for each round, and new crates can't use it.
+  prove 2 * positions.wasted_by(@floor.crate_list()) >= @level.stock_limit * @round
   @floor.keep_only(crate => positions.pins(crate))
-  proof stock_is_the_crates(@floor)
   proof waste_is_the_rest(positions, @floor.crate_list())
-  prove waste == @floor.crate_list().size * positions.spacing - @floor.stock
   @round += 1
   @positions = positions
   @waiting = adversary.crates_to_send(@level.stock_limit, @floor.stock, positions.spacing)

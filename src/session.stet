@@ -69,8 +69,6 @@ fn Session.fit(edit self, count: Int) -> Text {
   check_waiting(@game, count) catch refused { return refusal(refused) }
   var addresses = List<Text>()
   while addresses.size < count and @game.phase is :placing(_) {
-    invariant addresses.size <= count and @game.waiting == old @game.waiting - addresses.size
-
     addresses.push("{first_fit.place(edit @game)}")
   }
 

@@ -205,14 +205,8 @@ proof fn group_cargo(group: Group, size: Int, start: Int, row: Row, stencil: Ste
     (nth, offset) = (j / row.first.size(), j % row.first.size())
     end_to_end(row, address, group.number + nth, offset)
     same_remainder(group.number, nth, row.step)
-    numbers_fit(row, address)
     if row.covers(address) { group_entry(group.number, nth, offset) }
   }
-}
-
-proof fn numbers_fit(row: Row, address: Int) {
-  require row.first.at <= address < row.end()
-  claim 0 <= row.number_at(address) <= 1 << 56
 }
 
 // A row covers the places that its crates would have among all the crates, laid end to end.

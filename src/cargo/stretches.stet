@@ -45,6 +45,7 @@ simd fn pack_stretches(edit part: [u8], start: Size, row: Row) {
 
   var stretch = Stretch.first(start, row)
   while stretch.at < part.size {
+    // Everything before the stretch is right.
     invariant every i in 0..min(stretch.at, part.size) { is_right(part[i], row, start + i) }
 
     (at, size) = (stretch.at, stretch.size(row, part.size))
@@ -84,6 +85,7 @@ simd fn are_stretches_intact(part: [u8], start: Size, row: Row) -> Bool {
 
   var stretch = Stretch.first(start, row)
   while stretch.at < part.size {
+    // Everything before the stretch is right.
     invariant every i in 0..min(stretch.at, part.size) { is_right(part[i], row, start + i) }
 
     (at, size) = (stretch.at, stretch.size(row, part.size))

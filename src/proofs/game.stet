@@ -57,15 +57,9 @@ proof fn nothing_is_lost_to_rounding(level: Level, round: Int, size: Int, crates
   require 1 <= round <= level.rounds, size == 1 << (round - 1)
   require 2 * (crates + 1) * size > level.stock_limit * (round + 1)
   claim 2 * crates * size >= level.stock_limit * (round + 1)
-
-  prove level.stock_limit % (2 * size) == 0 by { cases round }
-
-  half = level.stock_limit / (2 * size)
-  prove level.stock_limit == half * 2 * size
-  prove crates + 1 > half * (round + 1)
 }
 
-// The crates don't share positions, so the last of them is on or beyond this one.
+// No two crates share a position, so the floor reaches as many positions as there are crates.
 proof fn pinned_crates_need_floor(floor: Floor, positions: Positions) {
   require are_pinned(floor.crate_list(), positions)
   claim floor.needed > (floor.crate_list().size - 1) * positions.spacing
@@ -74,29 +68,10 @@ proof fn pinned_crates_need_floor(floor: Floor, positions: Positions) {
   no_crates_overlap(floor)
   crates_hold_their_cargo(floor)
   below = (floor.needed + positions.spacing - 1) / positions.spacing
-  prove every crate in crates {
-    crate.covers(index_from(positions, crate.at) * positions.spacing + positions.offset)
-      and 0 <= index_from(positions, crate.at) < below
-  } by {
-    covers_its_position(positions, crate)
-  }
-
   pigeonhole_in_range(crates, crate => index_from(positions, crate.at), 0, below)
 }
 
 // Which position, counting from 0, is the first at or beyond this address.
 spec fn index_from(positions: Positions, address: Int) -> Int {
   address / positions.spacing + if address % positions.spacing > positions.offset { 1 } else { 0 }
-}
-
-proof fn covers_its_position(positions: Positions, crate: Crate) {
-  require positions.pins(crate)
-  claim crate.at
-    <= index_from(positions, crate.at) * positions.spacing + positions.offset
-    < crate.end
-}
-
-proof fn full_size_crate_is_pinned(positions: Positions, crate: Crate) {
-  require crate.size() == positions.spacing
-  claim positions.pins(crate)
 }
