@@ -8,6 +8,9 @@
   shifted ones. If it took the others, first fit would score 100% and leave nothing to discover.
 - **Does the floor end?** We take it that an array does. It has M bytes for each round, and a player
   who leaves no gap for the next crate is jammed, and scores 0.
+- **What has to fit on a screen?** We take it to be the floor, on 80 columns by 24 lines. The end of
+  a round draws the shipment and then the new floor, so on a large or scattered floor the shipment
+  can scroll off the top, and a long message wraps. The alternative is to pause between the two.
 
 ## Rules that must always hold
 1. No two crates ever overlap, and none hangs off the floor.
@@ -18,6 +21,7 @@
 6. The same moves always earn the same score.
 7. The built-in player always takes the lowest gap that fits.
 8. Each crate is inspected as it leaves, and any byte that has changed stops the program.
+9. No finished game needs less floor than the bound.
 
 ## Other rules
 - The floor that you needed runs from byte 0 to the end of the furthest crate that you ever placed.
@@ -29,4 +33,6 @@
   24 rounds.
 - The end of the input quits, with no score. Any game exits with 0, however it ends. A wrong command
   line exits with 2, and a failure to read or write with 1.
-- The floor is in color only on a terminal, and not if NO_COLOR is set.
+- Moves that don't come from a terminal are echoed, with one space between words and with control
+  characters replaced. A line can be of any length.
+- The floor is in color only on a terminal, and not if NO_COLOR is set to some text.

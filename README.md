@@ -53,7 +53,6 @@ is done with vectors, on all the cores. Nearly all of the memory is the floor th
 ## What's proved
 These hold unless the program panics, and it isn't proved that it never does. The proofs trust the
 compiler, and that a loop on several cores does what a plain loop would.
-- No line that's typed, and no game of `auto`, runs forever.
 - No two crates overlap, and none hangs off the floor.
 - A crate never moves, and holds the bytes that it arrived with for as long as it's on the floor.
   That covers the code that writes them with vectors, on all the cores.
@@ -78,6 +77,7 @@ compiler, and that a loop on several cores does what a plain loop would.
 - A finished game's score is 1000 times the bound, divided by the floor needed and rounded down. The
   bound is the formula in NOTES.md. A jammed game scores 0.
 - Nobody can beat the bound, however they play, so no score is over 1000.
+- The game never hangs while it answers a line, or while `auto` plays.
 
 `stet prove --list-claims` lists the claims. The compiler also checks that no move, and no answer to
 a line, uses the clock, random numbers or any other input.
@@ -94,4 +94,5 @@ wrong. Given the proofs, that would take a fault in the compiler or the machine.
 - The bound can be met, in every game that fits on a screen.
 - The built program gives the untuned one's output on the largest games, on one core or several, and
   finishes the harbor in seconds. Whole games are also compared with two plain models.
-- Which command a line stands for, the messages and the pictures, including the numbers in them.
+- Which command a line stands for, and that the right one is run.
+- The messages, the pictures, the numbers in them, and the exit codes.
