@@ -1,16 +1,10 @@
 # Notes
 
 ## Open questions about the spec
-- **Which bound?** The spec says "roughly". We use Robson's exact one: M + kM/2 - n + 1 bytes, for a
-  stock limit M, k doublings and a largest crate of n bytes. So that nobody can beat it, M has to be
-  a multiple of 2n.
-- **Which positions, when two choices waste the same?** The spec doesn't say. The adversary takes the
-  shifted ones. If it took the others, first fit would score 100% and leave nothing to discover.
-- **Does the floor end?** We take it that an array does. It has M bytes for each round, and a player
-  who leaves no gap for the next crate is jammed, and scores 0.
-- **What has to fit on a screen?** We take it to be the floor, on 80 columns by 24 lines. The end of
-  a round draws the shipment and then the new floor, so on a large or scattered floor the shipment
-  can scroll off the top, and a long message wraps. The alternative is to pause between the two.
+- **How is a manifest's number written?** The ticket doesn't say. We take decimal digits alone, so
+  `007` is 7, and `+7` and `1,000` are faults.
+- **Do large numbers have commas in the allocators' table?** Its cases have only small ones. The
+  floor needed has them, as in `auto`'s other table. A score, a line's number and an address don't.
 
 ## Rules that must always hold
 1. No two crates ever overlap, and none hangs off the floor.
@@ -19,20 +13,44 @@
 4. The adversary never has more stock on the floor than its limit.
 5. Between rounds, the crates that cover the adversary's positions stay, and all the others leave.
 6. The same moves always earn the same score.
-7. The built-in player always takes the lowest gap that fits.
+7. `fit`, and `auto` against the adversary, always take the lowest gap that fits.
 8. Each crate is inspected as it leaves, and any byte that has changed stops the program.
-9. No finished game needs less floor than the bound.
+9. No finished game against the adversary needs less floor than the bound.
+10. On a manifest, a crate leaves after the round that its `out` follows, or else at the end.
+11. Each allocator takes exactly the gap that its rule names.
+12. An allocator's moves, played by hand, earn the score in its row.
 
 ## Other rules
 - The floor that you needed runs from byte 0 to the end of the furthest crate that you ever placed.
-- The score is rounded down, so only meeting the bound earns 1000.
-- The adversary sends as many crates as its limit allows, which in some rounds is none.
+- A player who leaves no gap for the next crate is jammed, and scores 0.
 - After the last round, every crate ships out.
 - A line of moves can't run on into the next round. There's no undo, since crates never move.
-- `play` takes floors of up to 256 bytes. `auto` takes a stock limit of up to 2^24 bytes, and up to
-  24 rounds.
+- `play` takes floors of up to 256 bytes. Only the floor has to fit on a screen of 80 columns by 24
+  lines, so a long reply may scroll or wrap.
 - The end of the input quits, with no score. Any game exits with 0, however it ends. A wrong command
   line exits with 2, and a failure to read or write with 1.
 - Moves that don't come from a terminal are echoed, with one space between words and with control
   characters replaced. A line can be of any length.
 - The floor is in color only on a terminal, and not if NO_COLOR is set to some text.
+
+### Against the adversary
+- The bound is Robson's exact one: M + kM/2 - n + 1 bytes, for a stock limit M, k doublings and a
+  largest crate of n bytes. So that nobody can beat it, M has to be a multiple of 2n.
+- The score is rounded down, so only meeting the bound earns 1000.
+- The floor has M bytes for each round.
+- The adversary sends as many crates as its limit allows, which in some rounds is none.
+- When its two choices of positions waste the same, it takes the shifted ones.
+- `auto` takes a stock limit of up to 2^24 bytes, and up to 24 rounds.
+
+### On a manifest
+- White space is ASCII's space, tab, carriage return and form feed. A byte-order mark at the start is
+  ignored, and a comment may hold any bytes. A `#` after a line's first word starts no comment.
+- A blank line or a comment doesn't end a round.
+- The crates that are named after the last arrival leave with all the rest, at the end.
+- The command line is checked first, then the whole manifest, and then whether `play` can draw its
+  floor. A floor that's too large for `play` exits with 2.
+- `--manifest` with a level, `--stock` or `--rounds` is a wrong command line. So is `--moves` with an
+  unknown name, or anywhere but `auto --manifest`.
+- `next` starts as if its previous crate had ended just before byte 0.
+- The allocators' table follows any score, but not `quit`. Nothing promises that 1000 can be reached.
+- In color, the free addresses from the peak stock on are red.
