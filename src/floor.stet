@@ -19,7 +19,9 @@ pub type Floor {
   claim @stock == @rows.sum(row => row.stock())
 
   // No crate moves, and the only way out is through the inspection.
-  claim every method except [keep_only] { (old self).crate_list().is_prefix_of(@crate_list()) }
+  claim every method except [keep_only, ship] {
+    (old self).crate_list().is_prefix_of(@crate_list())
+  }
 
 pub type Refusal = off_the_floor | overlaps(Crate)
 
@@ -77,6 +79,25 @@ pub fn Floor.keep_only(edit self, stays: fn(Crate) -> Bool) {
   prove every kept in staying { cargo.holds_cargo(@bytes, kept) and kept.end() <= @needed }
   @rows = staying
   @stock = @rows.sum(row => row.stock())
+}
+
+// Ships out one row, as `keep_only` would, but without a look at each of the others.
+pub fn Floor.ship(edit self, index: Size) {
+  require index < @rows.size
+  claim @rows == (old @rows)[..index] + (old @rows)[index + 1..]
+
+  // It was inspected, and passed.
+  claim any cargo.are_intact(bytes, leaving, _) returned true {
+    bytes == old @bytes and leaving == [(old @rows)[index]]
+  }
+
+  claim @bytes == old @bytes and @needed == old @needed and @arrivals == old @arrivals
+
+  row = @rows[index]
+  if not cargo.are_intact(@bytes, [row]) { panic("a crate was damaged") }
+
+  @stock -= row.stock()
+  _ = @rows.remove(index)
 }
 
 // The crates of these rows that are wanted.

@@ -21,6 +21,16 @@ test "shipping a crate out frees its bytes, but the floor was still needed" {
   floor.place(3, 2)
 }
 
+test "shipping one row frees its bytes, and leaves the others alone" {
+  var floor = Floor.new(8)
+  for (at, size) in [(5, 3), (0, 2), (2, 3)] { floor.place(at, size) }
+  var expected = copy floor
+  gone = each(0..3)
+  expected.keep_only(crate => crate.number != gone)
+  floor.ship(gone)
+  expect floor == expected and floor.rows.size == 2
+}
+
 test "the search finds the lowest gap that's long enough" {
   var floor = Floor.new(10)
   floor.place(1, 1)
