@@ -1,0 +1,39 @@
+fn spans(free: FreeList) -> List<(Int, Int)> { free.gaps.map(gap => (Int(gap.at), Int(gap.end))) }
+
+test "a crate splits its gap, and leaving joins the parts again" {
+  var free = FreeList.new(10)
+  free.occupy(3, 5)
+  free.occupy(5, 6)
+  expect spans(free) == [(0, 3), (6, 10)]
+  free.release(3, 5)
+  expect spans(free) == [(0, 5), (6, 10)]
+  free.release(5, 6)
+  expect spans(free) == [(0, 10)]
+}
+
+type Address = Int where 0 <= it <= 11
+type Width = Int where 1 <= it <= 4
+
+// Each step takes some bytes if they're all free, and frees them if none is.
+test "the gaps are the whole runs of free bytes" (steps: List<(Address, Width)>) {
+  var free = FreeList.new(12), is_free = List.filled(12, true)
+  for (at, width) in steps {
+    end = min(at + width, 12)
+    if is_free[at..end].all(it => it) {
+      free.occupy(at, end)
+      is_free[at..end].fill(false)
+    } else if not is_free[at..end].has(true) {
+      free.release(at, end)
+      is_free[at..end].fill(true)
+    }
+
+    var runs = List<(Int, Int)>(), start = 0
+    for address in 0..=12 {
+      if address < 12 and is_free[address] { continue }
+      if start < address { runs.push((start, address)) }
+      start = address + 1
+    }
+
+    expect spans(free) == runs
+  }
+}
