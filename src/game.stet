@@ -184,7 +184,7 @@ spec fn are_pinned(crates: [Crate], positions: Positions) -> Bool {
   every crate in crates { positions.pins(crate) and crate.size() <= positions.spacing }
 }
 
-spec fn describes(phase: Phase, floor: Floor, waiting: Int, size: Int) -> Bool {
+pub spec fn describes(phase: Phase, floor: Floor, waiting: Int, size: Int) -> Bool {
   match phase {
     :placing(gap) => waiting > 0 and floor.is_lowest_gap(gap, size)
     :jammed => waiting > 0 and every at in 0..floor.bytes.size { not floor.has_room(at, size) }

@@ -135,6 +135,9 @@ fn parse_name(word: [u8]) -> Text fails Problem {
 
 // The claims are written in these terms.
 
+// The size of the crate that has this number, if there is one.
+pub spec fn Manifest.size_of(self, number: Int) -> Int { @arrivals.get(number)?.size else 1 }
+
 // Whether the rounds share out this many crates in order, with at least one for each.
 spec fn are_runs(rounds: [Round], crates: Int) -> Bool {
   (rounds.last()?.end else 0) == crates and every i in 0..rounds.size {

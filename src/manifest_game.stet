@@ -1,0 +1,147 @@
+// One game on a manifest, whether a person or an allocator makes the moves.
+import ./floor { Floor, Refusal }
+import ./free_list { FreeList }
+import ./game { Phase, describes }
+import ./level { perfect_score }
+import ./manifest { Arrival, Manifest }
+
+// Each crate is a row by itself, and has the same number on the floor as in the manifest.
+pub type ManifestGame {
+  pub readonly manifest: Frozen<Manifest>,
+  pub readonly floor: Floor,
+  pub readonly free: FreeList,
+  pub readonly round: Size,         // The first is 1.
+  pub readonly waiting: Size,       // this round's crates that haven't been placed
+  pub readonly previous_end: Size,  // where the latest crate ends, even if it has left
+  pub readonly phase: Phase,
+}
+  claim @floor.bytes.size == @manifest.floor_size and lists_gaps(@free, @floor)
+  claim 1 <= @round <= @manifest.rounds.size
+    and @floor.arrivals + @waiting == @manifest.rounds[@round - 1].end
+  claim describes(@phase, @floor, @waiting, @manifest.size_of(@floor.arrivals))
+  claim if @phase is :finished { @round == @manifest.rounds.size and @floor.rows.is_empty() }
+  claim are_single_crates(@floor)
+
+pub fn ManifestGame.new(take manifest: Frozen<Manifest>) -> ManifestGame uses nothing {
+  claim result.manifest == manifest and result.round == 1 and result.previous_end == 0
+  claim result.floor.rows.is_empty() and result.floor.needed == 0 and result.floor.arrivals == 0
+  claim result.phase is not :round_over | :finished
+
+  floor = Floor.new(manifest.floor_size)
+  free = FreeList.new(manifest.floor_size)
+  waiting = manifest.rounds[0].end
+  phase = phase_of(free, manifest.arrivals[..waiting])
+  ManifestGame { manifest, floor, free, round: 1, waiting, previous_end: 0, phase }
+}
+
+// The crates that are waiting, with the next one first.
+pub fn ManifestGame.queue(self) -> [Arrival] {
+  @manifest.arrivals[@floor.arrivals..@floor.arrivals + @waiting]
+}
+
+pub fn ManifestGame.crate_size(self) -> Size {
+  require @waiting > 0
+
+  @manifest.arrivals[@floor.arrivals].size
+}
+
+// The numbers of the crates that the manifest ships out after this round.
+pub fn ManifestGame.leaving(self) -> [Size] { @manifest.rounds[@round - 1].leaving }
+
+pub fn ManifestGame.is_last_round(self) -> Bool { @round == @manifest.rounds.size }
+
+// Puts the next waiting crate down.
+pub fn ManifestGame.place(edit self, at: Int) fails Refusal uses nothing {
+  require @phase is :placing(_)
+
+  spec size = (old self).crate_size()
+  claim succeeds == (old @floor).has_room(at, size)
+  claim if fails { identical(self, old self) }
+  claim if succeeds { @floor.is_after_placing(old @floor, at, size, 1) }
+  claim if succeeds { @waiting == old @waiting - 1 and @previous_end == at + size }
+  claim @manifest == old @manifest and @round == old @round and @phase is not :finished
+
+  length = @crate_size()
+  @floor.place(at, length)
+  @free.occupy(at, at + length)
+  @previous_end = at + length
+  @waiting -= 1
+  @phase = phase_of(@free, @manifest.arrivals[@floor.arrivals..@floor.arrivals + @waiting])
+}
+
+// Ships out the crates that the manifest names. After the last round, every crate ships out.
+pub fn ManifestGame.end_round(edit self) uses nothing {
+  require @phase is :round_over
+  claim @manifest == old @manifest and @previous_end == old @previous_end
+  claim @floor.bytes == old @floor.bytes and @floor.needed == old @floor.needed
+  claim @floor.arrivals == old @floor.arrivals
+  claim if old @is_last_round() {
+    @phase is :finished and @floor.rows.is_empty()
+  } else {
+    @phase is not :finished | :round_over
+      and @round == old @round + 1
+      and @floor.rows
+        == (old @floor.rows).filter(row => not (old self).leaving().has(row.first.number))
+  }
+
+  if @is_last_round() {
+    @floor.keep_only(_ => false)
+    @free = FreeList.new(@manifest.floor_size)
+    @phase = :finished
+    return
+  }
+
+  ship_out(edit @floor, edit @free, @manifest.rounds[@round - 1].leaving)
+  @round += 1
+  next = @manifest.rounds[@round - 1]
+  @waiting = next.end - next.first
+  @phase = phase_of(@free, @manifest.arrivals[next.first..next.end])
+}
+
+// A game that hasn't ended has no score yet.
+pub fn ManifestGame.score(self) -> Int? uses nothing {
+  claim (result is none) == (@phase is :placing(_) | :round_over)
+  claim if @phase is :jammed { result == 0 }
+  claim if @phase is :finished {
+    result is some(score)
+      and score * @floor.needed <= 1000 * @manifest.peak < (score + 1) * @floor.needed
+  }
+
+  match @phase {
+    :finished => perfect_score * @manifest.peak / @floor.needed
+    :jammed => 0
+    :placing(_) | :round_over => none
+  }
+}
+
+fn ship_out(edit floor: Floor, edit free: FreeList, numbers: [Size]) {
+  for number in numbers {
+    index = floor.rows.find_where(row => row.first.number == number)
+      else panic("a manifest only ships out crates that are on the floor")
+    crate = floor.rows[index].first
+    floor.ship(index)
+    free.release(crate.at, crate.end)
+  }
+}
+
+fn phase_of(free: FreeList, queue: [Arrival]) -> Phase {
+  next = queue.first() else return :round_over
+  gap = free.gaps.first_where(gap => gap.size() >= next.size) else return :jammed
+  :placing(gap.at)
+}
+
+// The claims are written in these terms.
+
+// Whether the free list has just the bytes that no crate covers.
+spec fn lists_gaps(free: FreeList, floor: Floor) -> Bool {
+  every address: Int { free.has(address) == floor.has_room(address, 1) }
+}
+
+// Whether each row is one crate, and no two have the same number.
+spec fn are_single_crates(floor: Floor) -> Bool {
+  every j in 0..floor.rows.size {
+    floor.rows[j].count == 1
+      and floor.rows[j].first.number < floor.arrivals
+      and every i in 0..j { floor.rows[i].first.number < floor.rows[j].first.number }
+  }
+}
