@@ -1,0 +1,88 @@
+import ./samples
+
+fn run_on(allocator: Allocator, text: Str) -> Run {
+  allocator.play(Frozen.of(manifest.parse(text)))
+}
+
+test "each allocator has its own choice of three gaps" {
+  runs = Allocator.all.map(allocator => run_on(allocator, samples.three_gaps))
+  expect runs.map(run => run.addresses[6]) == [0, 17, 8, 0]
+  expect runs.map(run => run.game.score() else -1) == [806, 1000, 892, 961]
+}
+
+test "a tie goes to the lowest gap" {
+  text = "floor 9\nin a 2\nin b 1\nin c 2\nin d 1\nout c\nout a\nin e 1"
+  expect run_on(each(Allocator.all), text).addresses.last() == 0
+}
+
+test "the gap at the floor's end is the last resort, whether it's small or large" {
+  text = "floor {each(5, 50)}\nin a 3\nin b 1\nout a\nin c 1"
+  expect run_on(each(Allocator.all), text).addresses.last() == 0
+}
+
+test "next fit goes back to the start of a gap that runs past its previous crate" {
+  text = "floor 16\nin a 2\nin b 1\nin c 2\nin d 4\nin e 1\nout a\nout d\nin f 3\n"
+    + "out c\nout f\nin g 2\nin h 4\nout h\nin a 1\n"
+  expect run_on(:next, text).addresses == [0, 2, 3, 5, 9, 5, 3, 5, 0]
+}
+
+// The plain model follows the manifest a line at a time, and writes a name on each byte.
+data Outcome { addresses: List<Int> = [], score: Int = 0, jammed_at: Int? = none }
+
+fn plain_outcome(allocator: Allocator, text: Str) -> Outcome {
+  var outcome = Outcome {}, owners = List<Text>(), last_byte = -1, needed = 0, peak = 0
+  for index, line in text.lines() {
+    match line.words().list() {
+      ["floor", size] => owners = List.filled(size.to_int() else 0, "")
+      ["out", name] => for edit owner in owners {
+        if owner == name { owner = "" }
+      }
+      ["in", name, digits] => {
+        size = digits.to_int() else 0
+        at = plain_choice(allocator, owners, size, last_byte)
+          else return Outcome { ..outcome, jammed_at: index + 1 }
+
+        for address in at..at + size { owners[address] = name }
+        outcome.addresses.push(at)
+        last_byte = at + size - 1
+        needed = max(needed, at + size)
+        peak = max(peak, owners.count(owner => owner != ""))
+      }
+      else => {}
+    }
+  }
+
+  Outcome { ..outcome, score: 1000 * peak / needed }
+}
+
+fn plain_choice(allocator: Allocator, owners: [Text], size: Int, last_byte: Int) -> Int? {
+  var chosen: Int? = none, chosen_rank = (false, 0)
+  for at in 0..owners.size {
+    if at > 0 and owners[at - 1] == "" { continue }
+    var length = 0
+    while at + length < owners.size and owners[at + length] == "" { length += 1 }
+    if length < size { continue }
+
+    cost = match allocator {
+      :first => 0
+      :best => length
+      :worst => -length
+      :next => if at + length - 1 > last_byte { 0 } else { 1 }
+    }
+
+    rank = (at + length == owners.size, cost)
+    if chosen is none or rank < chosen_rank { (chosen, chosen_rank) = (at, rank) }
+  }
+
+  chosen
+}
+
+test "each allocator agrees with a plain model" (seed: u32) {
+  text = samples.drawn(seed)
+  for allocator in Allocator.all {
+    (run, expected) = (run_on(allocator, text), plain_outcome(allocator, text))
+    expect run.addresses.map(at => Int(at)) == expected.addresses
+    expect run.game.score() == expected.score and expected.score <= 1000
+    expect run.game.queue().first().map(crate => Int(crate.line)) == expected.jammed_at
+  }
+}
