@@ -21,9 +21,7 @@ test "the gap at the floor's end is the last resort, whether it's small or large
 }
 
 test "next fit goes back to the start of a gap that runs past its previous crate" {
-  text = "floor 16\nin a 2\nin b 1\nin c 2\nin d 4\nin e 1\nout a\nout d\nin f 3\n"
-    + "out c\nout f\nin g 2\nin h 4\nout h\nin a 1\n"
-  expect run_on(:next, text).addresses == [0, 2, 3, 5, 9, 5, 3, 5, 0]
+  expect run_on(:next, samples.four_rounds).addresses == [0, 2, 3, 5, 9, 5, 3, 5, 0]
 }
 
 // The plain model follows the manifest a line at a time, and writes a name on each byte.

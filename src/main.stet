@@ -4,24 +4,34 @@ import io
 import printf
 import system
 import terminal
+import ./allocator { Allocator }
 import ./level { Level, Preset, Rounds, StockLimit }
+import ./manifest { Manifest }
 import ./picture { Palette }
 import ./report
 import ./session { Session }
 
 // The Fragmented Warehouse: place crates in a byte heap, while an adversary wastes your space.
 type Command =
-  | play(Choice)  // play by hand (the shed, unless you name a level)
-  | auto(Choice)  // watch first fit play a game (the harbor, unless you name a level)
+  | play(Choice)          // play by hand (the shed, unless you name a level)
+  | auto(Choice, Detail)  // watch first fit play a game (the harbor, unless you name a level)
 
 data Choice {
-  level: Preset?,      // shed, depot, hangar or harbor
-  stock: StockLimit?,  // a stock limit in bytes, in place of the level's
-  rounds: Rounds?,     // a number of rounds, in place of the level's
+  level: Preset?,       // shed, depot, hangar or harbor
+  stock: StockLimit?,   // a stock limit in bytes, in place of the level's
+  rounds: Rounds?,      // a number of rounds, in place of the level's
+  manifest: cli.File?,  // a file of your own crates, in place of the adversary's
+}
+  where manifest is none or (level is none and stock is none and rounds is none),
+    "--manifest can't be used with a level, --stock or --rounds"
+
+data Detail {
+  moves: Allocator?,  // in place of a manifest's table, print this allocator's addresses
 }
 
 Command is cli.Cli
-Choice is cli.Cli { level as "LEVEL" }
+Choice is cli.Cli { level as "LEVEL", manifest as "--manifest FILE" }
+Detail is cli.Cli { moves as "--moves NAME" }
 
 fn Choice.to_level(self, usual: Preset) -> Level fails cli.Error {
   preset = (@level else usual).level
@@ -31,6 +41,11 @@ fn Choice.to_level(self, usual: Preset) -> Level fails cli.Error {
     "warehouse",
     "for {length}, --stock has to be a multiple of {1 << rounds}, twice the largest crate",
   )
+}
+
+fn Choice.read_manifest(self) -> Frozen<Manifest>? {
+  file = try @manifest
+  Frozen.of(manifest.parse(io.read(file.path())))
 }
 
 fn output_palette() -> Palette {
@@ -60,6 +75,16 @@ fn play(level: Level) {
   }
 }
 
+fn auto(choice: Choice, moves: Allocator?) -> Text {
+  match (choice.read_manifest(), moves) {
+    (some(workload), some(allocator)) => report.moves(workload, allocator)
+    (some(workload), none) =>
+      "{report.manifest_heading(workload.value)}\n{report.comparison(workload)}"
+    (none, some(_)) => fail cli.invalid("warehouse", "--moves needs --manifest")
+    (none, none) => report.first_fit_game(choice.to_level(:harbor))
+  }
+}
+
 fn run() {
   // If cli printed the help, a failure to write it would end the program with 101.
   command = cli.read<Command>("warehouse", prints_help: false) catch e {
@@ -70,7 +95,7 @@ fn run() {
 
   match command {
     :play(choice) => play(choice.to_level(:shed))
-    :auto(choice) => io.write_stdout(report.first_fit_game(choice.to_level(:harbor)))
+    :auto(choice, detail) => io.write_stdout(auto(choice, detail.moves))
   }
 }
 
@@ -78,6 +103,7 @@ fn main() -> u8 {
   run() catch e {
     return match e {
       cli.Error(mistake) => cli.report(mistake)
+      manifest.Fault(fault) => io.report(2, "warehouse: {system.unquoted_line(fault.message())}")
       io.Error(problem) => io.report(1, "warehouse: {problem}")
     }
   }

@@ -1,5 +1,6 @@
 // These tests run the real main on a simulated machine.
-import server/scenarios { CommandResult, becomes_true, run_command, start_command }
+import server/scenarios { CommandResult, becomes_true, run_command, start_command, write_file }
+import ./samples
 
 fn with_tool(scene: fn()) { scenarios.run(main, autostart: false, scene) }
 
@@ -99,5 +100,90 @@ test "a floor that's played by hand fits on a screen" with scenarios {
     lines = run_command("play --stock 64 --rounds 4").stdout.lines().map(line => line.size)
     expect lines.size <= 24 and lines.all(width => width <= 80)
     expect run_command("play harbor").exit_code == 2
+  })
+}
+
+fn with_manifest(text: Str, scene: fn()) {
+  with_tool(() => {
+    write_file("m.txt", text)
+    scene()
+  })
+}
+
+test "four allocators are compared on a manifest" with scenarios {
+  expected = """
+    Floor of 64 bytes, 11 crates, peak stock 25 bytes.
+
+    allocator  floor needed  score
+        first            31    806
+         best            25   1000
+        worst            28    892
+         next            26    961
+
+    """
+  with_manifest(samples.three_gaps, () => {
+    expect run_command("auto --manifest m.txt") == CommandResult { stdout: expected }
+  })
+}
+
+const tight_table = """
+  allocator       floor needed  score
+      first  jammed at line 11      0
+       best                  9   1000
+      worst  jammed at line 11      0
+       next  jammed at line 11      0
+
+  """
+
+test "an allocator that jams shows the arrival's line" with scenarios {
+  expected = "Floor of 11 bytes, 6 crates, peak stock 9 bytes.\n\n{tight_table}"
+  with_manifest(samples.tight_floor, () => {
+    expect run_command("auto --manifest m.txt") == CommandResult { stdout: expected }
+  })
+}
+
+test "an allocator's moves have a line for each round, up to any jam" with scenarios {
+  (text, name, moves) = each(
+    (samples.three_gaps[..], "worst", "0 7 8 16 17 19\n8 20 0 1 10\n"),
+    (samples.four_rounds[..], "next", "0 2 3 5 9\n5\n3 5\n0\n"),
+    (samples.tight_floor, "first", "0 4 5 8\n0\n"),
+    ("floor 3\nin a 1\nin b 1\nout a\nin c 2\nout b\nin d 1", "best", "0 1\n"),
+  )
+
+  with_manifest(text, () => {
+    expect run_command("auto --manifest m.txt --moves {name}") == CommandResult { stdout: moves }
+  })
+}
+
+test "a faulty manifest is reported before anything is printed" with scenarios {
+  command = each("auto", "auto --moves first")
+  (text, message) = each(
+    ("floor 8\nin a 2\n\nout a\nout a\nin b 0\n", "line 5: no crate named a is on the floor"),
+    (
+      "floor 8\nin a 5\nin b 3\nout b\n# one byte too many\nin c 4\n",
+      "line 6: the stock would be over its limit of 8 bytes",
+    ),
+    ("floor 8\n", "the manifest has no crates"),
+  )
+
+  with_manifest(text, () => {
+    expect run_command("{command} --manifest m.txt", input: "0\n")
+      == CommandResult { exit_code: 2, stderr: "warehouse: {message}\n" }
+    result = run_command("{command} --manifest missing.txt")
+    expect result.exit_code == 1 and result.stdout == "" and result.stderr.contains("missing.txt")
+  })
+}
+
+test "options that don't go together are refused before the manifest is read" with scenarios {
+  arguments = each(
+    "{each("auto", "play")} {each("shed", "--stock 8", "--rounds 3")} --manifest missing.txt",
+    "auto --manifest missing.txt --moves last",
+    "play --manifest missing.txt --moves first",
+    "{each("auto", "auto shed", "play")} --moves first",
+  )
+
+  with_tool(() => {
+    result = run_command(arguments)
+    expect result.exit_code == 2 and result.stdout == ""
   })
 }

@@ -1,9 +1,11 @@
 // Results in words and numbers.
 import unicode
 import ./adversary { Positions }
+import ./allocator { Allocator }
 import ./first_fit
 import ./game { Game }
 import ./level { Level, perfect_score }
+import ./manifest { Manifest }
 
 pub fn bytes(count: Int) -> Text { count.with_noun("byte", "bytes") }
 
@@ -57,4 +59,44 @@ pub fn first_fit_game(level: Level) -> Text uses nothing {
 
   columns = unicode.format_table(rows, [unicode.Align.right; 5])
   "{heading(level)}\n{columns}\n{outcome(game)}"
+}
+
+pub fn manifest_heading(manifest: Manifest) -> Text {
+  "Floor of {bytes(manifest.floor_size)}, {manifest.arrivals.size.with_noun("crate", "crates")}, "
+    + "peak stock {bytes(manifest.peak)}.\n"
+}
+
+// Has each allocator play the manifest, and makes a table of how they did.
+pub fn comparison(manifest: Frozen<Manifest>) -> Text uses nothing {
+  claim terminates
+
+  var rows: List<List<Text>> = [["allocator", "floor needed", "score"]]
+  for allocator in Allocator.all {
+    game = allocator.play(manifest).game
+    score = game.score() else panic("the game has ended")
+    needed = if game.phase is :jammed {
+      "jammed at line {game.queue()[0].line}"
+    } else {
+      game.floor.needed.with_commas()
+    }
+
+    rows.push([allocator.name, needed, "{score}"])
+  }
+
+  unicode.format_table(rows, [unicode.Align.right; 3])
+}
+
+// An allocator's addresses, as a player would type them: a line for each round, up to any jam.
+pub fn moves(manifest: Frozen<Manifest>, allocator: Allocator) -> Text uses nothing {
+  claim terminates
+
+  addresses = allocator.play(manifest).addresses
+  var text = ""
+  for round in manifest.rounds {
+    if round.first >= addresses.size { break }
+    placed = addresses[round.first..min(round.end, addresses.size)]
+    text.add("{placed.map(at => "{at}").join(" ")}\n")
+  }
+
+  text
 }

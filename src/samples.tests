@@ -22,6 +22,10 @@ pub const tight_floor = """
 pub const three_gaps = "floor 64\nin a 7\nin b 1\nin c 8\nin d 1\nin e 2\nin f 1\n"
   + "out a\nout c\nout e\nin g 2\nin h 8\nin i 1\nin j 6\nin k 5\n"
 
+// Next fit's previous crate has left by the third round, and again by the fourth.
+pub const four_rounds = "floor 16\nin a 2\nin b 1\nin c 2\nin d 4\nin e 1\nout a\nout d\nin f 3\n"
+  + "out c\nout f\nin g 2\nin h 4\nout h\nin a 1\n"
+
 // A manifest with no faults, whose few sizes and small floor make ties and jams likely.
 pub fn drawn(seed: u32) -> Text {
   var rng = random.new(seed)
