@@ -42,7 +42,9 @@ pub fn Floor.place(edit self, at: Int, size: Size, count: Size = 1) fails Refusa
 
   length = count * size
   if at < 0 or at > @bytes.size - length { fail Refusal.off_the_floor }
-  if @next_crate(at) is some(other) and other.at < at + length { fail Refusal.overlaps(other) }
+  if @may_overlap(at, at + length) and @next_crate(at) is some(other) and other.at < at + length {
+    fail Refusal.overlaps(other)
+  }
 
   row = Row { first: Crate { number: @arrivals, at, end: at + size }, count, step: 1 }
   cargo.pack(edit @bytes, row)
@@ -186,6 +188,16 @@ pub fn Floor.crates(self) -> List<Crate> {
   claim result == @crate_list()
 
   @rows.flat_map(row => row.crates())
+}
+
+// Whether any of these bytes is between a row's two ends. A manifest may have thousands of rows, in
+// no order, so this is much quicker than `next_crate`: it has no branch that's hard to predict.
+fn Floor.may_overlap(self, at: Size, end: Size) -> Bool {
+  claim result or every row in @rows {
+    every address in at..end { not row.covers(address) }
+  }
+
+  at < @needed and @rows.any(row => max(row.first.at, at) < min(row.end(), end))
 }
 
 // The lowest crate that covers this address or lies beyond it.

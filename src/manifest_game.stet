@@ -116,9 +116,12 @@ pub fn ManifestGame.score(self) -> Int? uses nothing {
 
 fn ship_out(edit floor: Floor, edit free: FreeList, numbers: [Size]) {
   for number in numbers {
-    index = floor.rows.find_where(row => row.first.number == number)
-      else panic("a manifest only ships out crates that are on the floor")
+    index = floor.rows.partition_point(row => row.first.number < number)
     crate = floor.rows[index].first
+    if crate.number != number {
+      panic("a manifest only ships out crates that are on the floor")
+    }
+
     floor.ship(index)
     free.release(crate.at, crate.end)
   }
@@ -137,7 +140,7 @@ spec fn lists_gaps(free: FreeList, floor: Floor) -> Bool {
   every address: Int { free.has(address) == floor.has_room(address, 1) }
 }
 
-// Whether each row is one crate, and no two have the same number.
+// Whether each row is one crate, and they're in the order of their numbers.
 spec fn are_single_crates(floor: Floor) -> Bool {
   every j in 0..floor.rows.size {
     floor.rows[j].count == 1
