@@ -2,6 +2,7 @@
 import ./adversary { Positions }
 import ./crate { Crate }
 import ./floor { Floor }
+import ./manifest { Manifest }
 
 const bytes_per_row = 16
 
@@ -11,11 +12,12 @@ pub const largest_floor = 16 * bytes_per_row
 pub type Palette = plain | colored
 
 pub type View =
-  | plan(bound: Size)    // Each free byte shows its address, in red if it's beyond the bound.
+  | plan(bound: Size)  // Each free byte shows its address, in red if it's beyond the bound.
+  | labeled_plan(Frozen<Manifest>)  // The same, with names on the crates and the peak as the bound.
   | shipment(Positions)  // Positions are stars, and crates that will leave are in parentheses.
-  | contents             // Each byte shows its value in hex.
+  | contents  // Each byte shows its value in hex.
 
-// The styles are ANSI codes. Each size of crate has its own.
+// The styles are ANSI codes. Each size of the adversary's crates has its own.
 const size_styles: List<Text> = ["30;46", "30;42", "30;43", "30;45", "97;44"]
 const faint = "2"
 const red = "31"
@@ -26,7 +28,7 @@ pub fn draw(floor: Floor, view: View, palette: Palette) -> Text {
   require floor.bytes.size <= largest_floor
 
   // Only the plan has anything to show on rows that have never been used, after the first.
-  shown = if view is :plan(_) { floor.bytes.size } else { max(floor.needed, 1) }
+  shown = if view is :plan(_) | :labeled_plan(_) { floor.bytes.size } else { max(floor.needed, 1) }
   var picture = ""
   for start in 0..shown by bytes_per_row {
     var row = "{start}".pad_start(4) + " |"
@@ -48,9 +50,8 @@ pub fn draw(floor: Floor, view: View, palette: Palette) -> Text {
 
 fn free_cell(address: Size, byte: u8, view: View) -> Cell {
   match view {
-    :plan(bound) => {
-      Cell { text: "{address} ".pad_start(4), style: if address < bound { faint } else { red } }
-    }
+    :plan(bound) => address_cell(address, bound)
+    :labeled_plan(workload) => address_cell(address, workload.peak)
     :shipment(positions) => {
       Cell { text: if positions.has(address) { "  * " } else { "  . " }, style: faint }
     }
@@ -58,10 +59,23 @@ fn free_cell(address: Size, byte: u8, view: View) -> Cell {
   }
 }
 
+fn address_cell(address: Size, bound: Size) -> Cell {
+  Cell { text: "{address} ".pad_start(4), style: if address < bound { faint } else { red } }
+}
+
 fn crate_cell(crate: Crate, address: Size, byte: u8, view: View) -> Cell {
   style = size_styles[crate.size().trailing_zeros() % size_styles.size]
   match view {
     :plan(_) => Cell { text: framed(crate, address, "[=]", "=="), style }
+    :labeled_plan(workload) => {
+      label = if address == crate.at {
+        workload.arrivals[crate.number].name.first_bytes(2)
+      } else {
+        ""
+      }
+
+      Cell { text: framed(crate, address, "[=]", label.pad_end(2, '=')), style }
+    }
     :shipment(positions) if positions.pins(crate) => {
       middle = if positions.has(address) { "=*" } else { "==" }
       Cell { text: framed(crate, address, "[=]", middle), style }

@@ -35,3 +35,16 @@ test "in color, the addresses beyond the bound are red" {
   picture = draw(sample_floor(), :plan(20), :colored)
   expect picture.contains("\u{1b}[2m 19 ") and picture.contains("\u{1b}[31m 20 ")
 }
+
+test "on a manifest, each crate begins with its name's first two characters" {
+  workload = Frozen.of(manifest.parse("floor 20\nin a 1\nin bolt 1\nin C 2\nin wraps 3"))
+  var floor = Floor.new(20)
+  for (at, size) in [(1, 1), (0, 1), (3, 2), (15, 3)] { floor.place(at, size) }
+  expect draw(floor, :labeled_plan(workload), :plain).lines() == [
+    "   0 |[bo][a=]  2 [C=====]  5   6   7   8   9  10  11  12  13  14 [wr=|",
+    "  16 |=======] 18  19 |",
+  ]
+
+  picture = draw(floor, :labeled_plan(workload), :colored)
+  expect picture.contains("\u{1b}[2m  6 ") and picture.contains("\u{1b}[31m  7 ")
+}
