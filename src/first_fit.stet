@@ -1,15 +1,16 @@
 // The built-in player.
+import ./any_game { AnyGame }
 import ./crate { Crate }
 import ./floor { Floor, is_clear, placing_adds_crates, room_is_between_crates }
 import ./game { Game }
 
 // Puts the waiting crate in the lowest gap that it fits, and returns that address.
-pub fn place(edit game: Game) -> Size uses nothing {
-  require game.phase is :placing(_)
-  claim (old game).floor.is_lowest_gap(result, (old game).crate_size())
-  claim game.floor.is_after_placing((old game).floor, result, (old game).crate_size(), 1)
+pub fn place(edit game: AnyGame) -> Size uses nothing {
+  require game.phase() is :placing(_)
+  claim (old game).floor().is_lowest_gap(result, (old game).waiting_size(0))
+  claim game.floor().is_after_placing((old game).floor(), result, (old game).waiting_size(0), 1)
 
-  :placing(gap) = game.phase else panic("a crate is waiting")
+  :placing(gap) = game.phase() else panic("a crate is waiting")
   game.place(gap) catch _ { panic("the lowest gap has room") }
   gap
 }

@@ -5,8 +5,11 @@ import printf
 import system
 import terminal
 import ./allocator { Allocator }
+import ./any_game { AnyGame }
+import ./game { Game }
 import ./level { Level, Preset, Rounds, StockLimit }
 import ./manifest { Manifest }
+import ./manifest_game { ManifestGame }
 import ./picture { Palette }
 import ./report
 import ./session { Session }
@@ -55,12 +58,25 @@ fn output_palette() -> Palette {
   }
 }
 
-fn play(level: Level) {
-  if level.floor_size() > picture.largest_floor {
+fn check_fits_on_screen(floor_size: Size) fails cli.Error {
+  if floor_size > picture.largest_floor {
     fail cli.invalid("warehouse", "that floor doesn't fit on a screen, so only `auto` can play it")
   }
+}
 
-  var session = Session.new(level, output_palette()), input = io.stdin()
+fn Choice.to_hand_game(self) -> AnyGame {
+  if @read_manifest() is some(workload) {
+    check_fits_on_screen(workload.floor_size)
+    return :manifest(ManifestGame.new(workload))
+  }
+
+  level = @to_level(:shed)
+  check_fits_on_screen(level.floor_size())
+  :adversary(Game.new(level))
+}
+
+fn play(choice: Choice) {
+  var session = Session.new(choice.to_hand_game(), output_palette()), input = io.stdin()
   io.write_stdout(session.welcome())
   while not session.is_over() {
     // A terminal echoes what's typed. Echoing a file's lines makes its game read the same way.
@@ -94,7 +110,7 @@ fn run() {
   }
 
   match command {
-    :play(choice) => play(choice.to_level(:shed))
+    :play(choice) => play(choice)
     :auto(choice, detail) => io.write_stdout(auto(choice, detail.moves))
   }
 }

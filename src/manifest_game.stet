@@ -135,6 +135,11 @@ fn phase_of(free: FreeList, queue: [Arrival]) -> Phase {
 
 // The claims are written in these terms.
 
+// This counts the round that's being played.
+pub spec fn ManifestGame.rounds_left(self) -> Int {
+  if @phase is :finished { 0 } else { @manifest.rounds.size - @round + 1 }
+}
+
 // Whether the free list has just the bytes that no crate covers.
 spec fn lists_gaps(free: FreeList, floor: Floor) -> Bool {
   every address: Int { free.has(address) == floor.has_room(address, 1) }

@@ -2,10 +2,12 @@
 import unicode
 import ./adversary { Positions }
 import ./allocator { Allocator }
+import ./any_game { AnyGame }
 import ./first_fit
 import ./game { Game }
 import ./level { Level, perfect_score }
 import ./manifest { Manifest }
+import ./manifest_game { ManifestGame }
 
 pub fn bytes(count: Int) -> Text { count.with_noun("byte", "bytes") }
 
@@ -19,13 +21,18 @@ pub fn heading(level: Level) -> Text {
 }
 
 // How a game that has ended turned out.
-pub fn outcome(game: Game) -> Text {
+pub fn outcome(game: AnyGame) -> Text {
   score = game.score() else panic("the game has ended")
-  story = if game.phase is :jammed {
+  story = if game.phase() is :jammed {
     "Jammed! No gap on the floor can take a crate of {bytes(game.crate_size())}.\n"
   } else {
-    "All {game.floor.arrivals.with_commas()} crates left with their bytes intact.\n"
-      + "Floor needed: {bytes(game.floor.needed)}. Robson's bound: {bytes(game.level.bound())}.\n"
+    yardstick = match game {
+      :adversary(ended) => "Robson's bound: {bytes(ended.level.bound())}"
+      :manifest(ended) => "Peak stock: {bytes(ended.manifest.peak)}"
+    }
+
+    "All {game.floor().arrivals.with_noun("crate", "crates")} left with their bytes intact.\n"
+      + "Floor needed: {bytes(game.floor().needed)}. {yardstick}.\n"
   }
 
   "{story}Score: {score} of {perfect_score}\n"
@@ -58,12 +65,17 @@ pub fn first_fit_game(level: Level) -> Text uses nothing {
   }
 
   columns = unicode.format_table(rows, [unicode.Align.right; 5])
-  "{heading(level)}\n{columns}\n{outcome(game)}"
+  "{heading(level)}\n{columns}\n{outcome(:adversary(game))}"
 }
 
 pub fn manifest_heading(manifest: Manifest) -> Text {
   "Floor of {bytes(manifest.floor_size)}, {manifest.arrivals.size.with_noun("crate", "crates")}, "
     + "peak stock {bytes(manifest.peak)}.\n"
+}
+
+// The names of the crates that ship out after this round.
+pub fn leaving(game: ManifestGame) -> Text {
+  game.leaving().map(number => game.manifest.arrivals[number].name).join(", ")
 }
 
 // Has each allocator play the manifest, and makes a table of how they did.

@@ -1,25 +1,29 @@
 // A game that's played by hand. It takes lines and returns text, and leaves the terminal to main.
+import ./any_game { AnyGame }
 import ./first_fit
 import ./floor { placing_adds_crates, placing_takes_room }
 import ./game { Game }
-import ./level { Level, perfect_score }
+import ./level { perfect_score }
 import ./picture { Palette, View }
 import ./report { bytes }
 import ./request
 
-pub type Session { game: Game, palette: Palette, has_quit: Bool = false }
+pub type Session { game: AnyGame, palette: Palette, has_quit: Bool = false }
 
 // The message says why a line of moves was refused.
 type Refused { message: Text }
 
-pub fn Session.new(level: Level, palette: Palette) -> Session {
-  Session { game: Game.new(level), palette }
-}
+pub fn Session.new(take game: AnyGame, palette: Palette) -> Session { Session { game, palette } }
 
 pub fn Session.is_over(self) -> Bool { @has_quit or @game.score() is not none }
 
 pub fn Session.welcome(self) -> Text {
-  "THE FRAGMENTED WAREHOUSE\n{report.heading(@game.level)}"
+  heading = match @game {
+    :adversary(game) => report.heading(game.level)
+    :manifest(game) => report.manifest_heading(game.manifest.value)
+  }
+
+  "THE FRAGMENTED WAREHOUSE\n{heading}"
     + "Type an address to put a crate down, or `help` for the rules.\n\n{@status()}"
 }
 
@@ -30,18 +34,21 @@ pub fn Session.respond(edit self, line: Str) -> Text uses nothing {
   // Only a move changes the game.
   claim request.parse(line) is some(:put(_) | :fit(_) | :fit_all) or identical(@game, old @game)
 
-  // The player is never left waiting for the adversary.
-  claim if old @game.phase is not :round_over { @game.phase is not :round_over }
+  // The player is never left waiting for a shipment.
+  claim if old @game.phase() is not :round_over { @game.phase() is not :round_over }
 
   wanted = request.parse(line) else return "Type an address, or `help` for the commands.\n"
   match wanted {
     :put(addresses) => @put(addresses)
     :fit(count) => @fit(count)
-    :fit_all => @fit(@game.waiting)
+    :fit_all => @fit(@game.waiting())
     :scout => @scout()
     :peek => "Crates are in brackets. Other bytes are unused or stale.\n{@draw(:contents)}"
     :look => @status()
-    :help => request.help
+    :help => match @game {
+      :adversary(_) => request.adversary_help
+      :manifest(_) => request.manifest_help
+    }
     :quit => {
       @has_quit = true
       "You left before the end, so there's no score.\n"
@@ -60,133 +67,173 @@ fn Session.put(edit self, addresses: [Int]) -> Text {
 
 fn Session.fit(edit self, count: Int) -> Text {
   proved require count >= 0
-  claim if count > old @game.waiting { identical(self, old self) } else { Session.move_on called }
-  claim before Game.place(game, at, _) { game.floor.is_lowest_gap(at, game.crate_size()) }
+  claim if count > old @game.waiting() { identical(self, old self) } else { Session.move_on called }
+  claim before AnyGame.place(game, at) { game.floor().is_lowest_gap(at, game.waiting_size(0)) }
   claim before Session.move_on(session) {
-    session.game.waiting == old @game.waiting - count or session.game.phase is :jammed
+    session.game.waiting() == old @game.waiting() - count or session.game.phase() is :jammed
   }
 
   check_waiting(@game, count) catch refused { return refusal(refused) }
   var addresses = List<Text>()
-  while addresses.size < count and @game.phase is :placing(_) {
+  while addresses.size < count and @game.phase() is :placing(_) {
     addresses.push("{first_fit.place(edit @game)}")
   }
 
   "First fit chose {addresses.join(" ")}.\n{@move_on()}"
 }
 
-// Takes any turns that the adversary is due, and shows where that leaves the player.
+// Makes any shipments that are due, and shows where that leaves the player.
 fn Session.move_on(edit self) -> Text {
-  claim @game.phase is not :round_over and Game.place never called
-  claim if old @game.phase is not :round_over { identical(self, old self) }
-  claim @game.level == old @game.level and @game.round >= old @game.round
-  claim @game.floor.bytes == old @game.floor.bytes and @game.floor.needed == old @game.floor.needed
+  claim @game.phase() is not :round_over and AnyGame.place never called and Game.place never called
+  claim if old @game.phase() is not :round_over { identical(self, old self) }
+  claim @game.has_same_rules(old @game) and @game.round() >= old @game.round()
+  claim @game.floor().bytes == old @game.floor().bytes
+    and @game.floor().needed == old @game.floor().needed
 
   var text = ""
-  while @game.phase is :round_over {
+  while @game.phase() is :round_over {
     decreases @game.rounds_left()
 
     text.add(if @game.is_last_round() { @last_look() } else { @shipment() })
     @game.end_round()
   }
 
-  match @game.phase {
-    :placing(_) | :round_over => text + @status()
-    :jammed => text + @status() + report.outcome(@game)
-    :finished => {
-      hint = if @game.score() == perfect_score {
-        "Perfect. No allocator could have done it in less.\n"
-      } else {
-        "The bound can be met. Try again, and `scout` to see how the adversary decides.\n"
-      }
+  text + match @game.phase() {
+    :placing(_) | :round_over => @status()
+    :jammed => @status() + report.outcome(@game) + @afterword()
+    :finished => report.outcome(@game) + @afterword()
+  }
+}
 
-      text + report.outcome(@game) + hint
+// What follows the score.
+fn Session.afterword(self) -> Text {
+  match @game {
+    :adversary(game) if game.phase is :jammed => ""
+    :adversary(game) if game.score() == perfect_score => {
+      "Perfect. No allocator could have done it in less.\n"
     }
+    :adversary(_) =>
+      "The bound can be met. Try again, and `scout` to see how the adversary decides.\n"
+    :manifest(game) => "\n{report.comparison(game.manifest)}"
   }
 }
 
 fn Session.status(self) -> Text {
-  level = @game.level
-  floor = @game.floor
-  crates = @game.waiting.with_noun("crate", "crates")
-  "Round {@game.round} of {level.rounds}: {crates} of {bytes(@game.crate_size())} to place. "
-    + "Stock {floor.stock}/{level.stock_limit}. Floor {floor.needed}, bound {level.bound()}.\n"
-    + @draw(:plan(level.bound()))
+  summary = match @game {
+    :adversary(game) => {
+      (level, floor) = (game.level, game.floor)
+      crates = game.waiting.with_noun("crate", "crates")
+      "Round {game.round} of {level.rounds}: {crates} of {bytes(game.crate_size())} to place. "
+        + "Stock {floor.stock}/{level.stock_limit}. Floor {floor.needed}, bound {level.bound()}.\n"
+    }
+    :manifest(game) => {
+      crates = game.queue().map(crate => "{crate.name} ({crate.size})").join(", ")
+      "Round {game.round} of {game.manifest.rounds.size}: {crates} to place. "
+        + "Stock {game.floor.stock}. Floor {game.floor.needed}, peak {game.manifest.peak}.\n"
+    }
+  }
+
+  summary + @plan()
 }
 
 fn Session.shipment(self) -> Text {
-  positions = @game.next_positions()
-  kept = @game.floor.crates().count(crate => positions.pins(crate))
-  "Round {@game.round} is over. The adversary picks {report.positions(positions)} (*), "
-    + "keeps {kept} and ships {@game.floor.crate_count() - kept}.\n{@draw(:shipment(positions))}\n"
+  match @game {
+    :adversary(game) => {
+      positions = game.next_positions()
+      kept = game.floor.crates().count(crate => positions.pins(crate))
+      "Round {game.round} is over. The adversary picks {report.positions(positions)} (*), "
+        + "keeps {kept} and ships {game.floor.crate_count() - kept}.\n{@draw(:shipment(positions))}\n"
+    }
+    :manifest(game) => "Round {game.round} is over. Shipped out: {report.leaving(game)}.\n\n"
+  }
 }
 
-// Shows how the adversary decides, which is what a player needs to know to beat first fit.
 fn Session.scout(self) -> Text {
   if @game.is_last_round() {
     return "This is the last round, so everything will ship out.\n"
   }
 
-  (unshifted, shifted) = @game.positions.halves()
+  match @game {
+    :adversary(game) => @scout_adversary(game)
+    :manifest(game) => "Shipping out after this round: {report.leaving(game)}.\n"
+  }
+}
+
+// Shows how the adversary decides, which is what a player needs to know to beat first fit.
+fn Session.scout_adversary(self, game: Game) -> Text {
+  (unshifted, shifted) = game.positions.halves()
   var text = "Each crate that's kept wastes {bytes(shifted.spacing)}, less its own size.\n"
   for half in [unshifted, shifted] {
-    text.add("  Picking {report.positions(half)} wastes {bytes(half.waste(@game.floor.rows))}.\n")
+    text.add("  Picking {report.positions(half)} wastes {bytes(half.waste(game.floor.rows))}.\n")
   }
 
   text
     + "The adversary picks the greater waste, or the second on a tie. So far, that's:\n"
-    + @draw(:shipment(@game.next_positions()))
+    + @draw(:shipment(game.next_positions()))
 }
 
 fn Session.last_look(self) -> Text {
-  "The last round is over, and everything ships out.\n{@draw(:plan(@game.level.bound()))}\n"
+  "The last round is over, and everything ships out.\n{@plan()}\n"
 }
 
-fn Session.draw(self, view: View) -> Text { picture.draw(@game.floor, view, @palette) }
+fn Session.plan(self) -> Text {
+  match @game {
+    :adversary(game) => @draw(:plan(game.level.bound()))
+    :manifest(game) => @draw(:labeled_plan(game.manifest))
+  }
+}
+
+fn Session.draw(self, view: View) -> Text { picture.draw(@game.floor(), view, @palette) }
 
 // Places a crate at each address, or none of them.
-fn place_all(edit game: Game, addresses: [Int]) fails Refused {
+fn place_all(edit game: AnyGame, addresses: [Int]) fails Refused {
   claim succeeds == is_legal(old game, addresses)
   claim if succeeds { has_placed(game, old game, addresses) }
   claim if fails { identical(game, old game) }
 
   check_waiting(game, addresses.size)
   var next = game
-  spec size = game.crate_size()
   for done, at in addresses {
     invariant is_legal(game, addresses[..done]) and has_placed(next, game, addresses[..done])
     invariant every other: Int {
-      next.floor.has_room(other, size)
-        == (game.floor.has_room(other, size) and is_apart(addresses[..done], other, size))
+      every length in 1..game.floor().bytes.size + 1 {
+        next.floor().has_room(other, length)
+          == (game.floor().has_room(other, length)
+            and is_apart(game, addresses[..done], other, length))
+      }
     }
 
+    spec size = game.waiting_size(done)
     prove if is_legal(game, addresses) {
-      next.floor.has_room(at, size) and 0 <= at < next.floor.bytes.size
+      next.floor().has_room(at, size) and 0 <= at < next.floor().bytes.size
     }
 
-    spec earlier = next.floor
+    spec earlier = next.floor()
     crate = "a crate of {bytes(next.crate_size())} at {at}"
-    if next.phase is :jammed { fail Refused { message: "no gap would be left for {crate}" } }
+    if next.phase() is :jammed { fail Refused { message: "no gap would be left for {crate}" } }
     next.place(at) catch reason {
       problem = match reason {
-        :off_the_floor => "would be off the floor, which is bytes 0 to {next.floor.bytes.size - 1}"
+        :off_the_floor =>
+          "would be off the floor, which is bytes 0 to {next.floor().bytes.size - 1}"
         :overlaps(other) => "would overlap the one at {other.at}"
       }
 
       fail Refused { message: "{crate} {problem}" }
     }
 
-    proof placing_adds_crates(next.floor, earlier, at, size, 1)
-    proof placing_takes_room(next.floor, earlier, at, size)
+    proof placing_adds_crates(next.floor(), earlier, at, size, 1)
+    proof placing_takes_room(next.floor(), earlier, at, size)
   }
 
   game = next
 }
 
 // A line can't run on into the next round, since the player hasn't seen that floor yet.
-fn check_waiting(game: Game, count: Int) fails Refused {
-  if count > game.waiting {
-    fail Refused { message: "this round has only {game.waiting.with_noun("crate", "crates")} left" }
+fn check_waiting(game: AnyGame, count: Int) fails Refused {
+  if count > game.waiting() {
+    fail Refused {
+      message: "this round has only {game.waiting().with_noun("crate", "crates")} left",
+    }
   }
 }
 
@@ -195,28 +242,30 @@ fn refusal(refused: Refused) -> Text { "Refused: {refused.message}.\n" }
 // The claims are written in these terms.
 
 // Whether a crate is waiting for each address, and each has room on the floor and among the others.
-spec fn is_legal(game: Game, addresses: [Int]) -> Bool {
-  size = game.crate_size()
-  addresses.size <= game.waiting and every i in 0..addresses.size {
-    game.floor.has_room(addresses[i], size) and is_apart(addresses[..i], addresses[i], size)
+spec fn is_legal(game: AnyGame, addresses: [Int]) -> Bool {
+  addresses.size <= game.waiting() and every i in 0..addresses.size {
+    game.floor().has_room(addresses[i], game.waiting_size(i))
+      and is_apart(game, addresses[..i], addresses[i], game.waiting_size(i))
   }
 }
 
-spec fn is_apart(addresses: [Int], at: Int, size: Int) -> Bool {
-  every other in addresses { other + size <= at or at + size <= other }
+// Whether these bytes would be clear of the next crates, if they went to these addresses.
+spec fn is_apart(game: AnyGame, addresses: [Int], at: Int, size: Int) -> Bool {
+  every i in 0..addresses.size {
+    addresses[i] + game.waiting_size(i) <= at or at + size <= addresses[i]
+  }
 }
 
 // Whether this is the earlier game, with just one more crate at each address.
-spec fn has_placed(game: Game, before: Game, addresses: [Int]) -> Bool {
-  (crates, earlier) = (game.floor.crate_list(), before.floor.crate_list())
-  game.level == before.level
-    and game.round == before.round
-    and game.positions == before.positions
-    and game.waiting == before.waiting - addresses.size
+spec fn has_placed(game: AnyGame, before: AnyGame, addresses: [Int]) -> Bool {
+  (crates, earlier) = (game.floor().crate_list(), before.floor().crate_list())
+  game.is_same_round(before)
+    and game.floor().arrivals == before.floor().arrivals + addresses.size
+    and game.waiting() == before.waiting() - addresses.size
     and earlier.is_prefix_of(crates)
     and crates.size == earlier.size + addresses.size
     and every i in 0..addresses.size {
       crates[earlier.size + i].at == addresses[i]
-        and crates[earlier.size + i].size() == before.crate_size()
+        and crates[earlier.size + i].size() == before.waiting_size(i)
     }
 }

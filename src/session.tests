@@ -1,7 +1,9 @@
-import ./level { Preset }
+import ./level { Level, Preset }
+
+fn on_level(level: Level) -> Session { Session.new(:adversary(Game.new(level)), :plain) }
 
 fn after(preset: Preset, lines: [Str]) -> (Session, Text) {
-  var session = Session.new(preset.level, :plain), reply = session.welcome()
+  var session = on_level(preset.level), reply = session.welcome()
   for line in lines { reply = session.respond(line) }
   (session, reply)
 }
@@ -62,7 +64,7 @@ test "a finished game ends with praise or a hint" {
 test "every game that fits on a screen can be won with a perfect score" {
   for rounds in 1..=5 {
     for limit in 1 << rounds..=picture.largest_floor / rounds by 1 << rounds {
-      var session = Session.new(Level { stock_limit: limit, rounds }, :plain)
+      var session = on_level(Level { stock_limit: limit, rounds })
       _ = session.respond("fit {limit - 1}")
       _ = session.respond(if rounds > 1 { "{limit}" } else { "fit" })
       while not session.is_over() { _ = session.respond("fit all") }
@@ -86,7 +88,7 @@ fn run_of(count: Size, first: Int, step: Int) -> Text {
 
 test "a floor can jam partway through a line" {
   // This leaves four crates of 8 bytes to place, and one gap, at 248.
-  var session = Session.new(Level { stock_limit: 64, rounds: 4 }, :plain)
+  var session = on_level(Level { stock_limit: 64, rounds: 4 })
   for line in [run_of(31, 7, 8), run_of(32, 0, 2), "253", run_of(16, 0, 4), run_of(8, 0, 8)] {
     _ = session.respond(line)
   }
@@ -107,7 +109,7 @@ test "a line is accepted exactly when each of its crates has room" (addresses: L
   line = wanted.map(at => Int(at))
   if wanted.size <= 4 and is_free {
     place_all(edit game, line)
-    expect game.floor.crates()[8..].map(crate => Int(crate.at)) == line
+    expect game.floor().crates()[8..].map(crate => Int(crate.at)) == line
   } else {
     expect place_all(edit game, line) fails _
     expect game == before

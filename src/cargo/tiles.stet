@@ -32,7 +32,7 @@ inline fn salted(byte: u8, lane: u8, salt: Salt) -> u8 { byte ^ salt[lane & 7] }
 // The lanes take turns along a crate, and also along a row of one-byte crates.
 fn lane(number: Size, offset: Size) -> u8 { u8((number + offset) % 8) }
 
-// The first tile's salt is 0. That tile has all the cargo of any game that's played by hand.
+// The first tile's salt is 0. That tile has all the cargo of any level that's played by hand.
 inline fn salt(number: Size, offset: Size) -> Salt {
   claim result.load_le64(0) == scramble(tile_id(number, offset))
 
