@@ -1,4 +1,10 @@
+import random
+import ./allocator { Allocator }
+import ./cargo { cargo_byte }
 import ./level { Level, Preset }
+import ./manifest
+import ./manifest_game { ManifestGame }
+import ./samples
 
 fn on_level(level: Level) -> Session { Session.new(:adversary(Game.new(level)), :plain) }
 
@@ -131,4 +137,106 @@ test "whatever is typed, the player gets an answer" (lines: List<Line>) {
 
     expect session.respond(typed).ends_with("\n")
   }
+}
+
+fn on_manifest(text: Str, lines: [Str] = []) -> (Session, Text) {
+  game = ManifestGame.new(Frozen.of(manifest.parse(text)))
+  var session = Session.new(:manifest(game), :plain), reply = session.welcome()
+  for line in lines { reply = session.respond(line) }
+  (session, reply)
+}
+
+test "on a manifest, a refused line gives its crate's own size, and changes nothing" {
+  (line, reason) = each(
+    ("0 3", "a crate of 1 byte at 3 would overlap the one at 0"),
+    ("0 4 9", "a crate of 3 bytes at 9 would be off the floor, which is bytes 0 to 10"),
+    ("2 8 0", "no gap would be left for a crate of 3 bytes at 0"),
+    ("fit 5", "this round has only 4 crates left"),
+  )
+
+  (session, reply) = on_manifest(samples.tight_floor, [line])
+  expect reply == "Refused: {reason}.\n"
+  expect session == on_manifest(samples.tight_floor).0
+}
+
+test "on a manifest, the last round has nothing to scout, whatever leaves after it" {
+  expect on_manifest(samples.tight_floor, ["fit all", "scout"]).1
+    == "This is the last round, so everything will ship out.\n"
+}
+
+test "on a manifest, peeking shows each crate's cargo, and what was left behind" {
+  (stale, kept) = (cargo_byte(0, 0).hex(2), cargo_byte(1, 0).hex(2))
+  reply = on_manifest("floor 3\nin a 1\nin b 1\nout a\nin c 1", ["0 1", "peek"]).1
+  expect reply.lines()[1] == "   0 | {stale} [{kept}] 00 |"
+}
+
+test "each kind of game has its own help" {
+  help = on_manifest(samples.tight_floor, ["help"]).1
+  expect help.contains("peak stock") and not help.contains("adversary")
+  expect help.lines().all(line => line.size <= 80)
+  expect after(:shed, ["help"]).1.contains("adversary")
+}
+
+test "quitting a manifest shows no score and no table" {
+  expect on_manifest(samples.tight_floor, ["0", "quit"]).1
+    == "You left before the end, so there's no score.\n"
+}
+
+test "a manifest's ending promises nothing" {
+  expect on_manifest("floor 4\nin a 1", ["2"]).1.lines()[3..8] == [
+    "All 1 crate left with their bytes intact.",
+    "Floor needed: 3 bytes. Peak stock: 1 byte.",
+    "Score: 333 of 1000",
+    "",
+    "allocator  floor needed  score",
+  ]
+}
+
+test "an allocator's moves, played by hand, earn the score in its row" (seed: u32) {
+  text = samples.drawn(seed)
+  for allocator in Allocator.all {
+    moves = report.moves(Frozen.of(manifest.parse(text)), allocator)
+    reply = on_manifest(text, moves.lines()).1
+    row = reply.lines().last_items(4)[Int(allocator)].words().list()
+    expect row[0] == allocator.name and reply.contains("Score: {row[row.size - 1]} of 1000\n")
+  }
+}
+
+// The model follows the manifest's lines, and notes each crate where the player puts it.
+test "wherever they're put, a manifest's crates stay intact until they're due out" (seed: u32) {
+  text = samples.drawn(seed)
+  var session = on_manifest(text).0, rng = random.new(seed), arrivals = 0
+  var model = Map<Text, (Int, Int, Int)>()  // each crate's number, address and size
+  for line in text.lines() {
+    match line.words().list() {
+      ["out", name] => _ = model.swap_remove(name)
+      ["in", name, digits] => {
+        floor = copy session.game.floor()
+        expect floor.crates().map(crate => (Int(crate.number), Int(crate.at), Int(crate.size())))
+          == model.values().sorted()
+        for crate in floor.crates() {
+          expect floor.bytes[crate.at..crate.end]
+            == List.filled_by(crate.size(), i => cargo_byte(crate.number, i))
+        }
+
+        size = digits.to_int() else 0
+        legal = List.filled_by(floor.bytes.size - size + 1, at => at).filter(at => {
+          model.values().all(((_, other, length)) => other + length <= at or at + size <= other)
+        })
+
+        expect session.is_over() == legal.is_empty()
+        if legal.is_empty() { return }
+
+        tried = rng.below(floor.bytes.size)
+        if not legal.has(tried) { expect session.respond("{tried}").starts_with("Refused") }
+        at = legal[rng.below(legal.size)]
+        expect not session.respond("{at}").starts_with("Refused")
+        model[name] = (arrivals, at, size)
+        arrivals += 1
+      }
+      else => {}
+    }
+  }
+
+  expect session.game.phase() is :finished and session.game.floor().stock == 0
 }

@@ -37,3 +37,11 @@ expect_text ' next       235,872    862'
 printf 'floor 268435456\nin all 268435456\n' > m.txt
 timeout 30 "$PROGRAM" auto --manifest m.txt > out
 expect_text 'next   268,435,456   1000'
+
+# An allocator's moves can be piped into a game by hand, and earn the score in its row.
+churn 256 20000 20 1 8
+for name in first best worst next; do
+  "$PROGRAM" auto --manifest m.txt --moves $name | timeout 60 "$PROGRAM" play --manifest m.txt > game
+  tail -n 8 game > out
+  expect_text "Score: $(awk -v name=$name '$1 == name { print $NF }' out) of 1000"
+done
