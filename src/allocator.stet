@@ -1,7 +1,7 @@
 // The four built-in players of a manifest.
 import ./free_list { Gap }
 import ./manifest { Manifest }
-import ./manifest_game { ManifestGame }
+import ./manifest_game { ManifestGame, room_is_in_gaps }
 
 pub type Allocator = first | best | worst | next
 
@@ -9,19 +9,24 @@ pub type Allocator = first | best | worst | next
 pub data Run { game: ManifestGame, addresses: List<Size> }
 
 // Plays until the game is finished or jammed.
-pub fn Allocator.play(self, take manifest: Frozen<Manifest>) -> Run uses nothing {
+pub fn Allocator.play(self, manifest: Frozen<Manifest>) -> Run uses nothing {
   claim terminates
   claim result.game.manifest == manifest and result.game.phase is :finished | :jammed
+  claim ManifestGame.place never failed
   claim before ManifestGame.place(game, at) {
     any gap in game.free.gaps { gap.at == at and @rule_names(gap, game) }
   }
 
   var game = ManifestGame.new(manifest), addresses = List<Size>()
   while game.phase is :placing(_) | :round_over {
+    invariant game.manifest == manifest and ManifestGame.place never failed
+    decreases (game.rounds_left(), game.waiting)
+
     if game.phase is :round_over {
       game.end_round()
     } else {
       at = @choose(game).at
+      proof room_is_in_gaps(game.floor, game.free, game.crate_size())
       game.place(at) catch _ { panic("the gap has room") }
       addresses.push(at)
     }
@@ -37,13 +42,34 @@ fn Allocator.choose(self, game: ManifestGame) -> Gap {
 
   size = game.crate_size()
   fitting = game.free.gaps.filter(gap => gap.size() >= size)
+  prove every gap in game.free.gaps { gap.end <= game.manifest.floor_size } by {
+    prove game.free.has(gap.end - 1)
+  }
+
+  prove every j in 0..fitting.size {
+    every i in 0..j { fitting[i].end < fitting[j].at }
+  }
+
   last = fitting.last() else panic("the game isn't jammed")
   others = if last.end == game.manifest.floor_size { fitting[..fitting.size - 1] } else { fitting }
+  prove every gap in others {
+    gap.end < game.manifest.floor_size and gap.size() >= size and game.free.gaps.has(gap)
+  }
+
+  prove every gap in game.free.gaps {
+    gap.size() < size or gap.end == game.manifest.floor_size or others.has(gap)
+  }
+
   chosen = match self {
     :first => others.first()
     :best => others.min_by(gap => gap.size())
     :worst => others.max_by(gap => gap.size())
     :next => others.first_where(gap => gap.end > game.previous_end) else others.first()
+  }
+
+  prove if chosen is some(gap) {
+    others.has(gap)
+      and every other in others { other == gap or @prefers(gap, other, game.previous_end - 1) }
   }
 
   chosen else last

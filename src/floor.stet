@@ -269,15 +269,15 @@ pub proof fn placing_adds_crates(floor: Floor, before: Floor, at: Int, size: Int
 }
 
 // Placing a crate takes away only the room that it overlaps.
-pub proof fn placing_takes_room(floor: Floor, before: Floor, at: Int, size: Int) {
-  require floor.is_after_placing(before, at, size, 1)
+pub proof fn placing_takes_room(floor: Floor, before: Floor, at: Int, size: Int, length: Int) {
+  require floor.is_after_placing(before, at, size, 1), length > 0
   claim every other: Int {
-    floor.has_room(other, size)
-      == (before.has_room(other, size) and (at + size <= other or other + size <= at))
+    floor.has_room(other, length)
+      == (before.has_room(other, length) and (at + size <= other or other + length <= at))
   } by {
     placing_adds_crates(floor, before, at, size, 1)
-    room_is_between_crates(floor, other, size)
-    room_is_between_crates(before, other, size)
+    room_is_between_crates(floor, other, length)
+    room_is_between_crates(before, other, length)
   }
 }
 

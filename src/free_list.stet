@@ -1,4 +1,5 @@
 // The gaps on a floor, in order, so that an allocator needn't work them out from the crates.
+part proofs/free_list
 
 // A whole run of free bytes, `at..end`.
 pub data Gap { at: Size, end: Size } where at < end
@@ -26,9 +27,13 @@ pub fn FreeList.occupy(edit self, at: Size, end: Size) {
   }
 
   index = @gaps.partition_point(gap => gap.end <= at)
-  gap = @gaps.remove(index)
-  if end < gap.end { @gaps.insert(index, Gap { at: end, end: gap.end }) }
-  if gap.at < at { @gaps.insert(index, Gap { at: gap.at, end: at }) }
+  prove @has(at)
+  prove index < @gaps.size and @gaps[index].at <= at < @gaps[index].end
+  proof gap_is_whole(self, index)
+  prove end <= @gaps[index].end
+  gap = remove(edit @gaps, index)
+  if end < gap.end { insert(edit @gaps, index, Gap { at: end, end: gap.end }) }
+  if gap.at < at { insert(edit @gaps, index, Gap { at: gap.at, end: at }) }
 }
 
 // Frees the bytes `at..end`, and joins them to any gap on either side.
@@ -39,14 +44,53 @@ pub fn FreeList.release(edit self, at: Size, end: Size) {
   }
 
   index = @gaps.partition_point(gap => gap.end < at)
+  prove every gap in @gaps { gap.end <= at or end <= gap.at } by {
+    prove @has(max(at, gap.at)) or gap.end <= at
+  }
+
+  prove every i in 0..@gaps.size { (i < index) == (@gaps[i].end < at) }
   var from = at, to = end
-  if @gaps.get(index)?.end == at { from = @gaps.remove(index).at }
-  if @gaps.get(index)?.at == end { to = @gaps.remove(index).end }
-  @gaps.insert(index, Gap { at: from, end: to })
+  if @gaps.get(index)?.end == at { from = remove(edit @gaps, index).at }
+  prove every i in 0..@gaps.size {
+    if i < index { @gaps[i].end < from } else { end <= @gaps[i].at }
+  }
+
+  if @gaps.get(index)?.at == end { to = remove(edit @gaps, index).end }
+  prove every i in 0..@gaps.size {
+    if i < index { @gaps[i].end < from } else { to < @gaps[i].at }
+  }
+
+  insert(edit @gaps, index, Gap { at: from, end: to })
+}
+
+// These two are a list's own methods, with claims about which bytes the gaps cover.
+fn insert(edit gaps: List<Gap>, index: Size, gap: Gap) {
+  require index <= gaps.size
+  claim gaps == (old gaps)[..index] + [gap] + (old gaps)[index..]
+  claim every address: Int {
+    covers(gaps, address) == (covers(old gaps, address) or gap.at <= address < gap.end)
+  }
+
+  gaps.insert(index, gap)
+  proof one_more_gap(gaps, old gaps, index)
+}
+
+fn remove(edit gaps: List<Gap>, index: Size) -> Gap {
+  require index < gaps.size
+  claim gaps == (old gaps)[..index] + (old gaps)[index + 1..] and result == (old gaps)[index]
+  claim every address: Int {
+    covers(old gaps, address) == (covers(gaps, address) or result.at <= address < result.end)
+  }
+
+  gap = gaps.remove(index)
+  proof one_more_gap(old gaps, gaps, index)
+  gap
 }
 
 // The claims are written in these terms.
 
-pub spec fn FreeList.has(self, address: Int) -> Bool {
-  any gap in @gaps { gap.at <= address < gap.end }
+pub spec fn FreeList.has(self, address: Int) -> Bool { covers(@gaps, address) }
+
+spec fn covers(gaps: [Gap], address: Int) -> Bool {
+  any gap in gaps { gap.at <= address < gap.end }
 }

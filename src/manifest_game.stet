@@ -1,9 +1,12 @@
 // One game on a manifest, whether a person or an allocator makes the moves.
-import ./floor { Floor, Refusal }
-import ./free_list { FreeList }
+part proofs/manifest_game
+
+import ./floor { Floor, Refusal, placing_takes_room }
+import ./free_list { FreeList, Gap, gap_is_whole, run_is_in_one_gap }
 import ./game { Phase, describes }
 import ./level { perfect_score }
 import ./manifest { Arrival, Manifest }
+import ./row { Row }
 
 // Each crate is a row by itself, and has the same number on the floor as in the manifest.
 pub type ManifestGame {
@@ -30,7 +33,7 @@ pub fn ManifestGame.new(take manifest: Frozen<Manifest>) -> ManifestGame uses no
   floor = Floor.new(manifest.floor_size)
   free = FreeList.new(manifest.floor_size)
   waiting = manifest.rounds[0].end
-  phase = phase_of(free, manifest.arrivals[..waiting])
+  phase = phase_of(floor, free, manifest.arrivals[..waiting])
   ManifestGame { manifest, floor, free, round: 1, waiting, previous_end: 0, phase }
 }
 
@@ -54,7 +57,7 @@ pub fn ManifestGame.is_last_round(self) -> Bool { @round == @manifest.rounds.siz
 pub fn ManifestGame.place(edit self, at: Int) fails Refusal uses nothing {
   require @phase is :placing(_)
 
-  spec size = (old self).crate_size()
+  spec size = (old @manifest).size_of(old @floor.arrivals)
   claim succeeds == (old @floor).has_room(at, size)
   claim if fails { identical(self, old self) }
   claim if succeeds { @floor.is_after_placing(old @floor, at, size, 1) }
@@ -63,10 +66,11 @@ pub fn ManifestGame.place(edit self, at: Int) fails Refusal uses nothing {
 
   length = @crate_size()
   @floor.place(at, length)
+  proof placing_takes_room(@floor, old @floor, at, length, 1)
   @free.occupy(at, at + length)
   @previous_end = at + length
   @waiting -= 1
-  @phase = phase_of(@free, @manifest.arrivals[@floor.arrivals..@floor.arrivals + @waiting])
+  @phase = phase_of(@floor, @free, @manifest.arrivals[@floor.arrivals..@floor.arrivals + @waiting])
 }
 
 // Ships out the crates that the manifest names. After the last round, every crate ships out.
@@ -95,7 +99,7 @@ pub fn ManifestGame.end_round(edit self) uses nothing {
   @round += 1
   next = @manifest.rounds[@round - 1]
   @waiting = next.end - next.first
-  @phase = phase_of(@free, @manifest.arrivals[next.first..next.end])
+  @phase = phase_of(@floor, @free, @manifest.arrivals[next.first..next.end])
 }
 
 // A game that hasn't ended has no score yet.
@@ -115,7 +119,22 @@ pub fn ManifestGame.score(self) -> Int? uses nothing {
 }
 
 fn ship_out(edit floor: Floor, edit free: FreeList, numbers: [Size]) {
-  for number in numbers {
+  proved require lists_gaps(free, floor) and are_single_crates(floor)
+  claim lists_gaps(free, floor) and are_single_crates(floor)
+  claim floor.rows == (old floor).rows.filter(row => not numbers.has(row.first.number))
+  claim floor.bytes == (old floor).bytes
+    and floor.needed == (old floor).needed
+    and floor.arrivals == (old floor).arrivals
+
+  for done, number in numbers {
+    invariant lists_gaps(free, floor) and are_single_crates(floor)
+    invariant floor.rows
+      == (old floor).rows.filter(row => not numbers[..done].has(row.first.number))
+    invariant floor.bytes == (old floor).bytes
+      and floor.needed == (old floor).needed
+      and floor.arrivals == (old floor).arrivals
+
+    spec earlier = floor
     index = floor.rows.partition_point(row => row.first.number < number)
     crate = floor.rows[index].first
     if crate.number != number {
@@ -123,14 +142,39 @@ fn ship_out(edit floor: Floor, edit free: FreeList, numbers: [Size]) {
     }
 
     floor.ship(index)
+    proof shipping_frees_room(floor, earlier, index)
+    proof only_one_has_the_number(earlier.rows, index)
+    proof one_more_leaves((old floor).rows, numbers, done)
     free.release(crate.at, crate.end)
   }
 }
 
-fn phase_of(free: FreeList, queue: [Arrival]) -> Phase {
+fn phase_of(floor: Floor, free: FreeList, queue: [Arrival]) -> Phase {
+  proved require lists_gaps(free, floor)
+  claim describes(result, floor, queue.size, queue.first()?.size else 1) and result is not :finished
+
   next = queue.first() else return :round_over
+  proof room_is_in_gaps(floor, free, next.size)
   gap = free.gaps.first_where(gap => gap.size() >= next.size) else return :jammed
   :placing(gap.at)
+}
+
+// The free list's gaps are exactly the whole runs of bytes that no crate covers.
+pub proof fn gaps_are_whole_runs(game: ManifestGame, gap: Gap) {
+  claim game.free.gaps.has(gap)
+    == (game.floor.has_room(gap.at, gap.size())
+      and not game.floor.has_room(gap.at - 1, 1)
+      and not game.floor.has_room(gap.end, 1))
+
+  room_is_in_gaps(game.floor, game.free, gap.size())
+  prove every i in 0..game.free.gaps.size {
+    not game.free.has(game.free.gaps[i].at - 1) and not game.free.has(game.free.gaps[i].end)
+  } by {
+    gap_is_whole(game.free, i)
+  }
+
+  prove game.free.has(gap.at - 1) == game.floor.has_room(gap.at - 1, 1)
+  prove game.free.has(gap.end) == game.floor.has_room(gap.end, 1)
 }
 
 // The claims are written in these terms.

@@ -86,6 +86,7 @@ fn Session.fit(edit self, count: Int) -> Text {
 fn Session.move_on(edit self) -> Text {
   claim @game.phase() is not :round_over and AnyGame.place never called and Game.place never called
   claim if old @game.phase() is not :round_over { identical(self, old self) }
+  claim @game.floor().arrivals == old @game.floor().arrivals
   claim @game.has_same_rules(old @game) and @game.round() >= old @game.round()
   claim @game.floor().bytes == old @game.floor().bytes
     and @game.floor().needed == old @game.floor().needed
@@ -222,7 +223,14 @@ fn place_all(edit game: AnyGame, addresses: [Int]) fails Refused {
     }
 
     proof placing_adds_crates(next.floor(), earlier, at, size, 1)
-    proof placing_takes_room(next.floor(), earlier, at, size)
+    prove every length in 1..game.floor().bytes.size + 1 {
+      every other: Int {
+        next.floor().has_room(other, length)
+          == (earlier.has_room(other, length) and (at + size <= other or other + length <= at))
+      }
+    } by {
+      placing_takes_room(next.floor(), earlier, at, size, length)
+    }
   }
 
   game = next

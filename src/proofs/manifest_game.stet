@@ -1,0 +1,55 @@
+// Why the free list stays in step with the floor, and just the right crates leave.
+part of manifest_game
+
+pub proof fn room_is_in_gaps(floor: Floor, free: FreeList, size: Int) {
+  require lists_gaps(free, floor), size > 0
+  claim every at: Int {
+    floor.has_room(at, size) == any gap in free.gaps { gap.at <= at and at + size <= gap.end }
+  } by {
+    run_is_in_one_gap(free, at, at + size)
+    room_is_free_bytes(floor, at, size)
+  }
+}
+
+proof fn room_is_free_bytes(floor: Floor, at: Int, size: Int) {
+  require size > 0
+  claim floor.has_room(at, size) == every address in at..at + size { floor.has_room(address, 1) }
+
+  prove if floor.has_room(at, 1) and floor.has_room(at + size - 1, 1) {
+    0 <= at and at + size <= floor.bytes.size
+  }
+}
+
+proof fn shipping_frees_room(floor: Floor, before: Floor, index: Int) {
+  require 0 <= index < before.rows.size, before.rows[index].count == 1
+  require floor.rows == before.rows[..index] + before.rows[index + 1..],
+    floor.bytes.size == before.bytes.size
+
+  spec crate = before.rows[index].first
+  claim every address in crate.at..crate.end { not before.has_room(address, 1) }
+  claim every address: Int {
+    floor.has_room(address, 1) == (before.has_room(address, 1) or crate.covers(address))
+  }
+
+  prove every address: Int { before.rows[index].covers(address) == crate.covers(address) }
+}
+
+proof fn only_one_has_the_number(rows: [Row], index: Int) {
+  require 0 <= index < rows.size
+  require every j in 0..rows.size {
+    every i in 0..j { rows[i].first.number < rows[j].first.number }
+  }
+
+  claim rows[..index] + rows[index + 1..]
+    == rows.filter(row => row.first.number != rows[index].first.number)
+
+  prove rows == rows[..index] + [rows[index]] + rows[index + 1..]
+}
+
+proof fn one_more_leaves(rows: [Row], numbers: [Size], done: Int) {
+  require 0 <= done < numbers.size
+  claim rows.filter(row => not numbers[..done + 1].has(row.first.number))
+    == rows
+      .filter(row => not numbers[..done].has(row.first.number))
+      .filter(row => row.first.number != numbers[done])
+}
