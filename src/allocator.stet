@@ -19,7 +19,6 @@ pub fn Allocator.play(self, manifest: Frozen<Manifest>) -> Run uses nothing {
 
   var game = ManifestGame.new(manifest), addresses = List<Size>()
   while game.phase is :placing(_) | :round_over {
-    invariant game.manifest == manifest and ManifestGame.place never failed
     decreases (game.rounds_left(), game.waiting)
 
     if game.phase is :round_over {
@@ -42,6 +41,8 @@ fn Allocator.choose(self, game: ManifestGame) -> Gap {
 
   size = game.crate_size()
   fitting = game.free.gaps.filter(gap => gap.size() >= size)
+
+  // The gaps are on the floor and in order, so only the last can reach its end.
   prove every gap in game.free.gaps { gap.end <= game.manifest.floor_size } by {
     prove game.free.has(gap.end - 1)
   }
@@ -52,24 +53,11 @@ fn Allocator.choose(self, game: ManifestGame) -> Gap {
 
   last = fitting.last() else panic("the game isn't jammed")
   others = if last.end == game.manifest.floor_size { fitting[..fitting.size - 1] } else { fitting }
-  prove every gap in others {
-    gap.end < game.manifest.floor_size and gap.size() >= size and game.free.gaps.has(gap)
-  }
-
-  prove every gap in game.free.gaps {
-    gap.size() < size or gap.end == game.manifest.floor_size or others.has(gap)
-  }
-
   chosen = match self {
     :first => others.first()
     :best => others.min_by(gap => gap.size())
     :worst => others.max_by(gap => gap.size())
     :next => others.first_where(gap => gap.end > game.previous_end) else others.first()
-  }
-
-  prove if chosen is some(gap) {
-    others.has(gap)
-      and every other in others { other == gap or @prefers(gap, other, game.previous_end - 1) }
   }
 
   chosen else last

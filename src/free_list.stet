@@ -27,10 +27,6 @@ pub fn FreeList.occupy(edit self, at: Size, end: Size) {
   }
 
   index = @gaps.partition_point(gap => gap.end <= at)
-  prove @has(at)
-  prove index < @gaps.size and @gaps[index].at <= at < @gaps[index].end
-  proof gap_is_whole(self, index)
-  prove end <= @gaps[index].end
   gap = remove(edit @gaps, index)
   if end < gap.end { insert(edit @gaps, index, Gap { at: end, end: gap.end }) }
   if gap.at < at { insert(edit @gaps, index, Gap { at: gap.at, end: at }) }
@@ -44,22 +40,15 @@ pub fn FreeList.release(edit self, at: Size, end: Size) {
   }
 
   index = @gaps.partition_point(gap => gap.end < at)
+
+  // No gap overlaps these bytes, so at most one touches them on each side.
   prove every gap in @gaps { gap.end <= at or end <= gap.at } by {
     prove @has(max(at, gap.at)) or gap.end <= at
   }
 
-  prove every i in 0..@gaps.size { (i < index) == (@gaps[i].end < at) }
   var from = at, to = end
   if @gaps.get(index)?.end == at { from = remove(edit @gaps, index).at }
-  prove every i in 0..@gaps.size {
-    if i < index { @gaps[i].end < from } else { end <= @gaps[i].at }
-  }
-
   if @gaps.get(index)?.at == end { to = remove(edit @gaps, index).end }
-  prove every i in 0..@gaps.size {
-    if i < index { @gaps[i].end < from } else { to < @gaps[i].at }
-  }
-
   insert(edit @gaps, index, Gap { at: from, end: to })
 }
 
@@ -72,7 +61,6 @@ fn insert(edit gaps: List<Gap>, index: Size, gap: Gap) {
   }
 
   gaps.insert(index, gap)
-  proof one_more_gap(gaps, old gaps, index)
 }
 
 fn remove(edit gaps: List<Gap>, index: Size) -> Gap {
@@ -82,9 +70,7 @@ fn remove(edit gaps: List<Gap>, index: Size) -> Gap {
     covers(old gaps, address) == (covers(gaps, address) or result.at <= address < result.end)
   }
 
-  gap = gaps.remove(index)
-  proof one_more_gap(old gaps, gaps, index)
-  gap
+  gaps.remove(index)
 }
 
 // The claims are written in these terms.

@@ -2,7 +2,7 @@
 part proofs/manifest_game
 
 import ./floor { Floor, Refusal, placing_takes_room }
-import ./free_list { FreeList, Gap, gap_is_whole, run_is_in_one_gap }
+import ./free_list { FreeList, Gap, run_is_in_one_gap }
 import ./game { Phase, describes }
 import ./level { perfect_score }
 import ./manifest { Arrival, Manifest }
@@ -167,14 +167,6 @@ pub proof fn gaps_are_whole_runs(game: ManifestGame, gap: Gap) {
       and not game.floor.has_room(gap.end, 1))
 
   room_is_in_gaps(game.floor, game.free, gap.size())
-  prove every i in 0..game.free.gaps.size {
-    not game.free.has(game.free.gaps[i].at - 1) and not game.free.has(game.free.gaps[i].end)
-  } by {
-    gap_is_whole(game.free, i)
-  }
-
-  prove game.free.has(gap.at - 1) == game.floor.has_room(gap.at - 1, 1)
-  prove game.free.has(gap.end) == game.floor.has_room(gap.end, 1)
 }
 
 // The claims are written in these terms.

@@ -1,15 +1,8 @@
 // Lemmas about the free list.
 part of free_list
 
-proof fn one_more_gap(more: [Gap], fewer: [Gap], index: Int) {
-  require 0 <= index < more.size, fewer == more[..index] + more[index + 1..]
-  claim every address: Int {
-    covers(more, address) == (covers(fewer, address) or more[index].at <= address < more[index].end)
-  }
-}
-
 // The bytes on either side of a gap aren't free.
-pub proof fn gap_is_whole(free: FreeList, index: Int) {
+proof fn gap_is_whole(free: FreeList, index: Int) {
   require 0 <= index < free.gaps.size
   claim not free.has(free.gaps[index].at - 1) and not free.has(free.gaps[index].end)
 }

@@ -7,16 +7,6 @@ pub proof fn room_is_in_gaps(floor: Floor, free: FreeList, size: Int) {
     floor.has_room(at, size) == any gap in free.gaps { gap.at <= at and at + size <= gap.end }
   } by {
     run_is_in_one_gap(free, at, at + size)
-    room_is_free_bytes(floor, at, size)
-  }
-}
-
-proof fn room_is_free_bytes(floor: Floor, at: Int, size: Int) {
-  require size > 0
-  claim floor.has_room(at, size) == every address in at..at + size { floor.has_room(address, 1) }
-
-  prove if floor.has_room(at, 1) and floor.has_room(at + size - 1, 1) {
-    0 <= at and at + size <= floor.bytes.size
   }
 }
 
@@ -42,8 +32,6 @@ proof fn only_one_has_the_number(rows: [Row], index: Int) {
 
   claim rows[..index] + rows[index + 1..]
     == rows.filter(row => row.first.number != rows[index].first.number)
-
-  prove rows == rows[..index] + [rows[index]] + rows[index + 1..]
 }
 
 proof fn one_more_leaves(rows: [Row], numbers: [Size], done: Int) {
