@@ -35,14 +35,59 @@ of 1000, but you needn't. If you leave no gap for the next crate, you're jammed,
 |-|-|
 | `4`, or `4 6 9` | put crates down, with their first bytes at those addresses |
 | `fit`, `fit 5`, `fit all` | have first fit place some of this round's crates |
-| `scout` | see what the adversary would do if the round ended now, and why |
+| `scout` | see what would ship out if the round ended now, and how the adversary decides |
 | `peek` | see the floor's real bytes, in hex |
 | `look`, `help`, `quit` | draw the floor again, read the rules, or leave |
 
+## Your own workload
+On the small levels, the usual allocators all tie against the adversary. To see them differ, write a
+manifest:
+
+    # Blank lines and comments like this one are skipped.
+    floor 11
+    in list 4
+    in b 1
+    in map 3
+    in B 1
+    out map
+    out list
+    in x7 2
+    in list 4
+
+`floor` comes first, with 1 to 268,435,456 bytes, which is also the stock limit. `in` brings a crate
+of that many bytes, and `out` ships it. A name is 1 to 20 ASCII letters or digits, case matters, and
+it can be used again once its crate has left. Each run of arrivals is a round, and whatever remains
+ships out at the end. A manifest's first fault is reported with its line, and nothing is played.
+
+    tmp/warehouse auto --manifest m.txt               # compare four allocators
+    tmp/warehouse auto --manifest m.txt --moves best  # one's addresses, which `play` can replay
+    tmp/warehouse play --manifest m.txt               # try to beat them, on up to 256 bytes
+
+The first of those prints:
+
+    Floor of 11 bytes, 6 crates, peak stock 9 bytes.
+
+    allocator       floor needed  score
+        first  jammed at line 10      0
+         best                  9   1000
+        worst  jammed at line 10      0
+         next  jammed at line 10      0
+
+The score is 1000 times the peak stock, divided by the floor needed and rounded down, or 0 for a jam.
+Not every manifest allows 1000. Each allocator puts a crate at the start of a gap, which is a whole
+run of free bytes, and takes the gap at the floor's end only when no other fits. Among the others:
+
+| Allocator | Takes |
+|-|-|
+| `first` | the lowest |
+| `best`, `worst` | the smallest or the largest, and the lowest on a tie |
+| `next` | the lowest with a byte beyond its previous crate, even one that has left, or else the lowest |
+
 ## Speed
-The floor keeps its crates in rows, so the game's rules cost the same for a million crates as for
-one. What's left is writing each crate's bytes as it arrives and comparing them as it leaves, which
-is done with vectors, on all the cores. Nearly all of the memory is the floor that the game needed.
+The floor keeps the adversary's crates in rows, so the game's rules cost the same for a million
+crates as for one. What's left is writing each crate's bytes as it arrives and comparing them as it
+leaves, which is done with vectors, on all the cores. Nearly all of the memory is the floor that the
+game needed.
 
 | `auto` | Crates | On four cores | On one | Memory |
 |-|-:|-:|-:|-:|
@@ -50,9 +95,15 @@ is done with vectors, on all the cores. Nearly all of the memory is the floor th
 | `--stock 16777216 --rounds 10` | 25,149,440 | 15 ms | 65 ms | 92 MB |
 | `--stock 16777216 --rounds 24` | 25,165,823 | 22 ms | 90 ms | 207 MB |
 
+A manifest's crates hold real bytes too, and each line takes time in proportion to the crates on the
+floor. Comparing 200,000 lines takes about 3 s and 20 MB with 2,000 crates of about 100 bytes at
+once, and about a minute with 100,000.
+
 ## What's proved
 These hold unless the program panics, and it isn't proved that it never does. The proofs trust the
 compiler, and that a loop on several cores does what a plain loop would.
+
+In both kinds of game:
 - No two crates overlap, and none hangs off the floor.
 - A crate never moves, and holds the bytes that it arrived with for as long as it's on the floor.
   That covers the code that writes them with vectors, on all the cores.
@@ -63,21 +114,31 @@ compiler, and that a loop on several cores does what a plain loop would.
   addresses is accepted exactly when a crate is waiting for each and they all have room, and then
   each goes where it was asked to. A refusal changes nothing in the game, even partway through a
   line. Reading the addresses from what's typed is only tested.
+- `fit` gives each crate the lowest gap that fits. `fit 5` places five, unless it's refused or the
+  floor jams. A game is jammed only if there's no gap, and then it scores 0.
+- A line that isn't a move changes nothing in the game. When a round is over, its shipment leaves
+  before the next line is read. That changes no byte of the floor, and the last shipment empties it.
+- The game never hangs while it answers a line, or while `auto` plays.
+
+Against the adversary:
 - The stock, which is the crates' total size, never exceeds the limit, even counting the crates that
   are waiting. Each round has as many crates as the limit allows.
 - The adversary picks the half of its positions that wastes more, or the shifted half on a tie. The
   waste is the spacing less the crate's size, added up over the crates that cover a position.
 - Between rounds, exactly the crates that cover a position stay, and they stay where they are. The
-  crate size doubles, and no byte of the floor changes. After the last round, the floor is empty.
-- `fit` and `auto` give each crate the lowest gap that fits, though `auto` fills a gap in one move.
-  `fit 5` places five, unless it's refused or the floor jams. A game is jammed only if there's no
-  gap, and `auto` never is.
-- A line that isn't a move changes nothing in the game. When a round is over, the adversary takes
-  its turn before the next line is read.
+  crate size doubles.
+- `auto` gives each crate the lowest gap that fits, though it fills a gap in one move. It never jams.
 - A finished game's score is 1000 times the bound, divided by the floor needed and rounded down. The
-  bound is the formula in NOTES.md. A jammed game scores 0.
+  bound is the formula in NOTES.md.
 - Nobody can beat the bound, however they play, so no score is over 1000.
-- The game never hangs while it answers a line, or while `auto` plays.
+
+On a manifest, once it has been read into crates, rounds and a peak, which is only tested:
+- The crates arrive in order, each with its own size. Between rounds, exactly the crates that the
+  round lists leave, and the others stay where they are.
+- The gaps that an allocator chooses from are exactly the floor's whole runs of free bytes. It puts
+  each crate at the start of the one that its rule names, and that move is never refused. It plays on
+  until the game is finished or jammed.
+- A finished game's score is 1000 times the peak, divided by the floor needed and rounded down.
 
 `stet prove --list-claims` lists the claims. The compiler also checks that no move, and no answer to
 a line, uses the clock, random numbers or any other input.
@@ -91,8 +152,12 @@ wrong. Given the proofs, that would take a fault in the compiler or the machine.
 - Other wrong bytes are unlikely to look right. Cargo comes from a hash, so one wrong byte has about
   1 chance in 256 of being the right one. Fewer than eight bytes from another tile, or a run of
   smaller crates, are only tried on samples.
-- The bound can be met, in every game that fits on a screen.
-- The built program gives the untuned one's output on the largest games, on one core or several, and
+- The bound can be met, in every game against the adversary that fits on a screen.
+- Reading a manifest: its faults, its rounds, who leaves after each, and its peak. So it's only
+  tested that no score on a manifest is over 1000.
+- An allocator's printed moves, played by hand, earn the score in its row. Random manifests are also
+  compared with plain models, both as the allocators play them and with crates put anywhere.
+- The built program gives the untuned one's output on the largest levels, on one core or several, and
   finishes the harbor in seconds. Whole games are also compared with two plain models.
 - Which command a line stands for, and that the right one is run.
 - The messages, the pictures, the numbers in them, and the exit codes.
