@@ -143,7 +143,8 @@ fn Session.shipment(self) -> Text {
       positions = game.next_positions()
       kept = game.floor.crates().count(crate => positions.pins(crate))
       "Round {game.round} is over. The adversary picks {report.positions(positions)} (*), "
-        + "keeps {kept} and ships {game.floor.crate_count() - kept}.\n{@draw(:shipment(positions))}\n"
+        + "keeps {kept} and ships {game.floor.crate_count() - kept}.\n"
+        + "{@draw(:shipment(positions))}\n"
     }
     :manifest(game) => "Round {game.round} is over. Shipped out: {report.leaving(game)}.\n\n"
   }
