@@ -1,10 +1,10 @@
 # Notes
 
 ## Open questions about the spec
-- **How is a manifest's number written?** The ticket doesn't say. We take decimal digits alone, so
-  `007` is 7, and `+7` and `1,000` are faults.
-- **Do large numbers have commas in the allocators' table?** Its cases have only small ones. The
-  floor needed has them, as in `auto`'s other table. A score, a line's number and an address don't.
+- **What should `paint` do to a byte that a crate is on?** The ticket lists no refusal for it, but
+  painting there would break rule 2. So the whole line is refused, and names the lowest crate in the
+  way: "Refused: that would paint over the crate at 4." Painting just the free bytes around the
+  crates would keep the rule too.
 
 ## Rules that must always hold
 1. No two crates ever overlap, and none hangs off the floor.
@@ -19,12 +19,18 @@
 10. On a manifest, a crate leaves after the round that its `out` follows, or else at the end.
 11. Each allocator takes exactly the gap that its rule names.
 12. An allocator's moves, played by hand, earn the score in its row.
+13. A painted byte keeps its value until a crate is put down on it, or it's painted again.
+14. Painting never changes where a crate may go, or what a game scores.
 
 ## Other rules
 - The floor that you needed runs from byte 0 to the end of the furthest crate that you ever placed.
 - A player who leaves no gap for the next crate is jammed, and scores 0.
 - After the last round, every crate ships out.
 - A line of moves can't run on into the next round. There's no undo, since crates never move.
+- `paint` checks the floor's ends first, then the addresses' order, and then the crates. A refused
+  line changes nothing, not even the rows that `peek` shows.
+- `peek` shows the first row, and enough more to reach the floor needed and the furthest byte that
+  was ever painted, even with `00`.
 - `play` takes floors of up to 256 bytes. Only the floor has to fit on a screen of 80 columns by 24
   lines, so a long reply may scroll or wrap.
 - The end of the input quits, with no score. Any game exits with 0, however it ends. A wrong command
@@ -45,6 +51,7 @@
 ### On a manifest
 - White space is ASCII's space, tab, carriage return and form feed. A byte-order mark at the start is
   ignored, and a comment may hold any bytes. A `#` after a line's first word starts no comment.
+- A number is decimal digits alone, so `007` is 7, and `+7` and `1,000` are faults.
 - A blank line or a comment doesn't end a round.
 - The crates that are named after the last arrival leave with all the rest, at the end.
 - The command line is checked first, then the whole manifest, and then whether `play` can draw its
@@ -53,4 +60,6 @@
   unknown name, or anywhere but `auto --manifest`.
 - `next` starts as if its previous crate had ended just before byte 0.
 - The allocators' table follows any score, but not `quit`. Nothing promises that 1000 can be reached.
+- In that table, only the floor needed has commas.
+- A game of one crate ends with "The crate left with its bytes intact."
 - In color, the free addresses from the peak stock on are red.
