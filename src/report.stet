@@ -31,11 +31,15 @@ pub fn outcome(game: AnyGame) -> Text {
       :manifest(ended) => "Peak stock: {bytes(ended.manifest.peak)}"
     }
 
-    "All {game.floor().arrivals.with_noun("crate", "crates")} left with their bytes intact.\n"
-      + "Floor needed: {bytes(game.floor().needed)}. {yardstick}.\n"
+    "{all_intact(game.floor().arrivals)}Floor needed: {bytes(game.floor().needed)}. {yardstick}.\n"
   }
 
   "{story}Score: {score} of {perfect_score}\n"
+}
+
+fn all_intact(crates: Size) -> Text {
+  if crates == 1 { return "The crate left with its bytes intact.\n" }
+  "All {crates.with_commas()} crates left with their bytes intact.\n"
 }
 
 // Has first fit play a whole game, and reports on each round.

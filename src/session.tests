@@ -184,7 +184,7 @@ test "quitting a manifest shows no score and no table" {
 
 test "a manifest's ending promises nothing" {
   expect on_manifest("floor 4\nin a 1", ["2"]).1.lines()[3..8] == [
-    "All 1 crate left with their bytes intact.",
+    "The crate left with its bytes intact.",
     "Floor needed: 3 bytes. Peak stock: 1 byte.",
     "Score: 333 of 1000",
     "",
