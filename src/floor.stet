@@ -11,8 +11,9 @@ pub type Floor {
   pub readonly stock: Size,      // the bytes that crates cover now
   pub readonly needed: Size,     // the end of the furthest crate that there has ever been
   pub readonly arrivals: Size,
+  pub readonly painted_end: Size,  // just beyond the furthest byte that has ever been painted
 }
-  claim @needed <= @bytes.size
+  claim @needed <= @bytes.size and @painted_end <= @bytes.size
   claim every row in @rows { row.end() <= @needed }
   claim are_apart(@rows)
   claim every row in @rows { cargo.holds_cargo(@bytes, row) }
@@ -24,12 +25,20 @@ pub type Floor {
   }
 
 pub type Refusal = off_the_floor | overlaps(Crate)
+pub type PaintRefusal = off_the_floor | backwards | covered_by(Crate)
 
 pub fn Floor.new(size: Size) -> Floor {
   claim result.bytes.size == size and result.rows.is_empty()
   claim result.needed == 0 and result.arrivals == 0
 
-  Floor { bytes: List.filled(size, u8(0)), rows: [], stock: 0, needed: 0, arrivals: 0 }
+  Floor {
+    bytes: List.filled(size, u8(0)),
+    rows: [],
+    stock: 0,
+    needed: 0,
+    arrivals: 0,
+    painted_end: 0,
+  }
 }
 
 // Puts the next crate down, or the next `count` of them end to end, and writes their cargo into
@@ -53,6 +62,17 @@ pub fn Floor.place(edit self, at: Int, size: Size, count: Size = 1) fails Refusa
   @needed = max(@needed, at + length)
   @arrivals += count
   prove crates_in(@rows) == crates_in(old @rows) + row.crate_list()
+}
+
+// Sets the bytes from `first` to `last`, both included. They all have to be free, since a crate has
+// to leave with the bytes that it arrived with.
+pub fn Floor.paint(edit self, first: Int, last: Int, byte: u8) fails PaintRefusal {
+  if not (0 <= first < @bytes.size and 0 <= last < @bytes.size) { fail PaintRefusal.off_the_floor }
+  if first > last { fail PaintRefusal.backwards }
+  if @next_crate(first) is some(crate) and crate.at <= last { fail PaintRefusal.covered_by(crate) }
+
+  @bytes[first..last + 1].fill(byte)
+  @painted_end = max(@painted_end, last + 1)
 }
 
 // Ships out the crates that don't stay, and inspects each at the door. As in a real heap, their

@@ -31,6 +31,21 @@ test "shipping one row frees its bytes, and leaves the others alone" {
   expect floor == expected and floor.rows.size == 2
 }
 
+test "paint may touch crates and the walls, but not go over them" {
+  var floor = Floor.new(8)
+  for at in [5, 2] { floor.place(at, 2) }
+  expect floor.paint(each(-1, 8, Int.min_value(), Int.max_value()), 1, 0xdd) fails :off_the_floor
+  expect floor.paint(1, each(-1, 8, Int.min_value(), Int.max_value()), 0xdd) fails :off_the_floor
+  expect floor.paint(3, 2, 0xdd) fails :backwards
+  for (first, last) in [(0, 2), (3, 3), (3, 4), (0, 7)] {
+    expect floor.paint(first, last, 0xdd) fails :covered_by(Crate { number: 1, at: 2, end: 4 })
+  }
+
+  for (first, last) in [(7, 7), (4, 4), (0, 1)] { floor.paint(first, last, 0xdd) }
+  expect [0, 1, 4, 7].all(address => floor.bytes[address] == 0xdd) and floor.painted_end == 8
+  expect floor.stock == 4 and floor.needed == 7
+}
+
 test "the search finds the lowest gap that's long enough" {
   var floor = Floor.new(10)
   floor.place(1, 1)
@@ -41,11 +56,12 @@ test "the search finds the lowest gap that's long enough" {
 
 type Address = Int where -2 <= it <= 18
 type Width = Int where 1 <= it <= 5
-type Step = place(Address, Width) | ship(Address)
+type Step = place(Address, Width) | ship(Address) | paint(Address, Address, u8)
 
 // The model writes each crate's number, and the byte that it arrived with, on every byte it covers.
 test "the floor agrees with a plain model" (steps: List<Step>) {
   var floor = Floor.new(16), model = Map<Int, (Int, u8)>(), arrivals = 0
+  var bytes = List.filled(16, u8(0)), painted_end = 0
   for step in steps {
     match step {
       :place(at, size) => {
@@ -54,6 +70,7 @@ test "the floor agrees with a plain model" (steps: List<Step>) {
           floor.place(at, size)
           for offset, address in addresses {
             model[address] = (arrivals, cargo_byte(arrivals, offset))
+            bytes[address] = cargo_byte(arrivals, offset)
           }
 
           arrivals += 1
@@ -67,9 +84,20 @@ test "the floor agrees with a plain model" (steps: List<Step>) {
         floor.keep_only(crate => not crate.covers(address))
         if model.get(address) is some((number, _)) { model.retain((_, held) => held.0 != number) }
       }
+      :paint(first, last, byte) => {
+        if 0 <= first <= last < 16 and not model.any((address, _) => first <= address <= last) {
+          floor.paint(first, last, byte)
+          for address in first..=last { bytes[address] = byte }
+          painted_end = max(painted_end, last + 1)
+        } else {
+          before = floor
+          expect floor.paint(first, last, byte) fails _
+          expect floor == before
+        }
+      }
     }
 
-    expect floor.stock == model.size
+    expect floor.stock == model.size and floor.bytes == bytes and floor.painted_end == painted_end
     for address in 0..16 {
       held = floor.crate_at(address).map(crate => (crate.number, floor.bytes[address]))
       expect held == model.get(address)

@@ -28,7 +28,12 @@ pub fn draw(floor: Floor, view: View, palette: Palette) -> Text {
   require floor.bytes.size <= largest_floor
 
   // Only the plan has anything to show on rows that have never been used, after the first.
-  shown = if view is :plan(_) | :labeled_plan(_) { floor.bytes.size } else { max(floor.needed, 1) }
+  shown = match view {
+    :plan(_) | :labeled_plan(_) => floor.bytes.size
+    :shipment(_) => max(floor.needed, 1)
+    :contents => max(max(floor.needed, floor.painted_end), 1)
+  }
+
   var picture = ""
   for start in 0..shown by bytes_per_row {
     var row = "{start}".pad_start(4) + " |"

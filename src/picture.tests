@@ -31,6 +31,17 @@ test "the contents show each crate's cargo, and what a departed crate left behin
   expect draw(floor, :contents, :plain) == "   0 |[{a}  {b}] 00  {stale} |\n"
 }
 
+test "the contents reach the furthest byte that was painted, and the other views don't change" {
+  (address, rows) = each((2, 2), (31, 2), (32, 3), (35, 3))
+  var floor = sample_floor()
+  floor.paint(address, address, 0)
+  floor.paint(2, 2, 0xdd)
+  expect draw(floor, :contents, :plain).lines().size == rows
+  for view in [View.plan(20), View.shipment(Positions { spacing: 4, offset: 0 })] {
+    expect draw(floor, view, :plain) == draw(sample_floor(), view, :plain)
+  }
+}
+
 test "in color, the addresses beyond the bound are red" {
   picture = draw(sample_floor(), :plan(20), :colored)
   expect picture.contains("\u{1b}[2m 19 ") and picture.contains("\u{1b}[31m 20 ")
