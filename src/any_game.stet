@@ -1,5 +1,5 @@
 // Either kind of game, as a player's moves see it.
-import ./floor { Floor, Refusal }
+import ./floor { Floor, PaintRefusal, Refusal }
 import ./game { Game, Phase }
 import ./manifest_game { ManifestGame }
 
@@ -71,6 +71,13 @@ pub fn AnyGame.place(edit self, at: Int) fails Refusal {
   match edit self {
     :adversary(game) => game.place(at)
     :manifest(game) => game.place(at)
+  }
+}
+
+pub fn AnyGame.paint(edit self, first: Int, last: Int, byte: u8) fails PaintRefusal {
+  match edit self {
+    :adversary(game) => game.paint(first, last, byte)
+    :manifest(game) => game.paint(first, last, byte)
   }
 }
 

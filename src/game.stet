@@ -4,7 +4,7 @@ part proofs/game
 import ./adversary { Positions }
 import ./crate { Crate }
 import ./floor {
-  Floor, Refusal, crates_hold_their_cargo, no_crates_overlap, placing_adds_crates,
+  Floor, PaintRefusal, Refusal, crates_hold_their_cargo, no_crates_overlap, placing_adds_crates,
   stock_is_the_crates,
 }
 import ./level { Level }
@@ -86,6 +86,10 @@ pub fn Game.place(edit self, at: Int, count: Size = 1) fails Refusal uses nothin
 
   // Nothing leaves during a round, so no lower gap can have opened.
   @phase = phase_of(@floor, @waiting, @positions.spacing, lowest_gap)
+}
+
+pub fn Game.paint(edit self, first: Int, last: Int, byte: u8) fails PaintRefusal uses nothing {
+  @floor.paint(first, last, byte)
 }
 
 // The positions that the adversary would choose if the round ended now.

@@ -1,7 +1,7 @@
 // One game on a manifest, whether a person or an allocator makes the moves.
 part proofs/manifest_game
 
-import ./floor { Floor, Refusal, placing_takes_room }
+import ./floor { Floor, PaintRefusal, Refusal, placing_takes_room }
 import ./free_list { FreeList, Gap, run_is_in_one_gap }
 import ./game { Phase, describes }
 import ./level { perfect_score }
@@ -71,6 +71,11 @@ pub fn ManifestGame.place(edit self, at: Int) fails Refusal uses nothing {
   @previous_end = at + length
   @waiting -= 1
   @phase = phase_of(@floor, @free, @manifest.arrivals[@floor.arrivals..@floor.arrivals + @waiting])
+}
+
+pub fn ManifestGame.paint(edit self, first: Int, last: Int, byte: u8) fails PaintRefusal
+    uses nothing {
+  @floor.paint(first, last, byte)
 }
 
 // Ships out the crates that the manifest names. After the last round, every crate ships out.

@@ -8,6 +8,7 @@ pub type Request =
   | fit_all
   | scout
   | peek
+  | paint(first: Int, last: Int, byte: u8)
   | look
   | help
   | quit
@@ -23,6 +24,7 @@ pub const adversary_help = """
     fit      put the next crate in the lowest gap; also `fit 5` and `fit all`
     scout    see what the adversary would do if the round ended now
     peek     see the floor's real bytes, in hex
+    paint    set free bytes to a hex value: `paint 4 dd`, or `paint 4 9 dd`
     look     draw the floor again
     help     show this
     quit     leave the game
@@ -41,6 +43,7 @@ pub const manifest_help = """
     fit      put the next crate in the lowest gap; also `fit 5` and `fit all`
     scout    see which crates ship out after this round
     peek     see the floor's real bytes, in hex
+    paint    set free bytes to a hex value: `paint 4 dd`, or `paint 4 9 dd`
     look     draw the floor again
     help     show this
     quit     leave the game
@@ -56,6 +59,8 @@ pub fn parse(line: Str) -> Request? {
     ["fit", count] => :fit(try Count.of(try count.to_int()))
     ["scout"] => :scout
     ["peek"] => :peek
+    ["paint", address, byte] => try parse_paint(address, address, byte)
+    ["paint", first, last, byte] => try parse_paint(first, last, byte)
     ["help"] | ["?"] => :help
     ["quit"] | ["q"] => :quit
     else => {
@@ -66,10 +71,22 @@ pub fn parse(line: Str) -> Request? {
   }
 }
 
+fn parse_paint(first: Str, last: Str, byte: Str) -> Request? {
+  if byte.size != 2 { return none }
+  :paint(try first.to_int(), try last.to_int(), u8(try byte.parse_digits(16)))
+}
+
 expect parse(" 4  6\t-9 ") == :put([4, 6, -9])
 expect parse("fit 5") == :fit(5)
 expect parse("") == :look
+expect parse("paint 4 10") == :paint(4, 4, 16)
+expect parse(" paint\t+007 -1  Ff ") == :paint(7, -1, 255)
 
 test "anything else isn't understood" {
   expect parse(each("4 x", "4.5", "fit 0", "fit -1", "fit 1 2", "99999999999999999999")) is none
+}
+
+test "paint takes one or two addresses, and exactly two hex digits" {
+  expect parse("paint {each("4", "4 5")} {each("d", "0dd", "+d", "-1", "0x", "_d", "é")}") is none
+  expect parse("paint {each("", "x", "4 x", "0x4", "1 2 3", "99999999999999999999")} dd") is none
 }

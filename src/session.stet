@@ -10,7 +10,7 @@ import ./request
 
 pub type Session { game: AnyGame, palette: Palette, has_quit: Bool = false }
 
-// The message says why a line of moves was refused.
+// The message says why a line was refused.
 type Refused { message: Text }
 
 pub fn Session.new(take game: AnyGame, palette: Palette) -> Session { Session { game, palette } }
@@ -31,8 +31,9 @@ pub fn Session.respond(edit self, line: Str) -> Text uses nothing {
   require not @is_over()
   claim terminates
 
-  // Only a move changes the game.
-  claim request.parse(line) is some(:put(_) | :fit(_) | :fit_all) or identical(@game, old @game)
+  // Only a move or paint changes the game.
+  claim request.parse(line) is some(:put(_) | :fit(_) | :fit_all | :paint(_, _, _))
+    or identical(@game, old @game)
 
   // The player is never left waiting for a shipment.
   claim if old @game.phase() is not :round_over { @game.phase() is not :round_over }
@@ -43,7 +44,8 @@ pub fn Session.respond(edit self, line: Str) -> Text uses nothing {
     :fit(count) => @fit(count)
     :fit_all => @fit(@game.waiting())
     :scout => @scout()
-    :peek => "Crates are in brackets. Other bytes are unused or stale.\n{@draw(:contents)}"
+    :peek => @peek()
+    :paint(first, last, byte) => @paint(first, last, byte)
     :look => @status()
     :help => match @game {
       :adversary(_) => request.adversary_help
@@ -80,6 +82,20 @@ fn Session.fit(edit self, count: Int) -> Text {
   }
 
   "First fit chose {addresses.join(" ")}.\n{@move_on()}"
+}
+
+fn Session.paint(edit self, first: Int, last: Int, byte: u8) -> Text {
+  @game.paint(first, last, byte) catch reason {
+    message = match reason {
+      :off_the_floor => "the floor is bytes 0 to {@game.floor().bytes.size - 1}"
+      :backwards => "the first address is above the last"
+      :covered_by(crate) => "that would paint over the crate at {crate.at}"
+    }
+
+    return refusal(Refused { message })
+  }
+
+  @peek()
 }
 
 // Makes any shipments that are due, and shows where that leaves the player.
@@ -172,6 +188,10 @@ fn Session.scout_adversary(self, game: Game) -> Text {
   text
     + "The adversary picks the greater waste, or the second on a tie. So far, that's:\n"
     + @draw(:shipment(game.next_positions()))
+}
+
+fn Session.peek(self) -> Text {
+  "Crates are in brackets. Other bytes are unused or stale.\n{@draw(:contents)}"
 }
 
 fn Session.last_look(self) -> Text {

@@ -22,6 +22,11 @@ test "a refused line says why, and changes nothing" {
     ("-1", "a crate of 2 bytes at -1 would be off the floor, which is bytes 0 to 23"),
     ("8 10 12", "this round has only 2 crates left"),
     ("fit 3", "this round has only 2 crates left"),
+    ("paint 1 24 dd", "the floor is bytes 0 to 23"),
+    ("paint 3 -1 dd", "the floor is bytes 0 to 23"),
+    ("paint 7 1 dd", "the first address is above the last"),
+    ("paint 3 dd", "that would paint over the crate at 3"),
+    ("paint 4 23 dd", "that would paint over the crate at 5"),
   )
 
   (session, reply) = after(:shed, ["fit all", line])
@@ -59,6 +64,12 @@ test "there's nothing to scout in the last round" {
 
 test "peeking shows the floor's bytes" {
   expect after(:shed, ["peek"]).1.lines()[1] == "   0 |{" 00 ".repeat(16)}|"
+}
+
+test "paint is answered as peek would be, and outlasts a refused line of moves" {
+  reply = after(:shed, ["paint 17 18 dD"]).1
+  expect reply.lines()[2] == "  16 | 00  dd  dd  00  00  00  00  00 |"
+  expect after(:shed, ["paint 17 18 dD", "17 18 18", "peek"]).1 == reply
 }
 
 test "a finished game ends with praise or a hint" {
@@ -122,7 +133,12 @@ test "a line is accepted exactly when each of its crates has room" (addresses: L
   }
 }
 
-type Line = addresses(List<Address>) | fit(Int) | fit_all | other(Text)
+type Line =
+  | addresses(List<Address>)
+  | fit(Int)
+  | fit_all
+  | paint(Address, Address, u8)
+  | other(Text)
 
 test "whatever is typed, the player gets an answer" (lines: List<Line>) {
   var session = after(:depot, []).0
@@ -132,6 +148,7 @@ test "whatever is typed, the player gets an answer" (lines: List<Line>) {
       :addresses(addresses) => addresses.map(at => "{at}").join(" ")
       :fit(count) => "fit {count}"
       :fit_all => "fit all"
+      :paint(first, last, byte) => "paint {first} {last} {byte.hex(2)}"
       :other(text) => text
     }
 
@@ -159,6 +176,12 @@ test "on a manifest, a refused line gives its crate's own size, and changes noth
   expect session == on_manifest(samples.tight_floor).0
 }
 
+test "on a manifest, paint that touches any byte of a crate is refused, and changes nothing" {
+  (session, reply) = on_manifest(samples.tight_floor, ["2", "paint {each("0 2", "4", "5 10")} dd"])
+  expect reply == "Refused: that would paint over the crate at 2.\n"
+  expect session == on_manifest(samples.tight_floor, ["2"]).0
+}
+
 test "on a manifest, the last round has nothing to scout, whatever leaves after it" {
   expect on_manifest(samples.tight_floor, ["fit all", "scout"]).1
     == "This is the last round, so everything will ship out.\n"
@@ -175,6 +198,12 @@ test "each kind of game has its own help" {
   expect help.contains("peak stock") and not help.contains("adversary")
   expect help.lines().all(line => line.size <= 80)
   expect after(:shed, ["help"]).1.contains("adversary")
+}
+
+test "both kinds of game list paint in their help" {
+  for help in [after(:shed, ["help"]).1, on_manifest(samples.tight_floor, ["help"]).1] {
+    expect help.contains("\n  paint ")
+  }
 }
 
 test "quitting a manifest shows no score and no table" {
