@@ -269,3 +269,48 @@ test "wherever they're put, a manifest's crates stay intact until they're due ou
 
   expect session.game.phase() is :finished and session.game.floor().stock == 0
 }
+
+// Two players make the same moves, and one of them paints before each.
+test "paint stays until it's covered, and makes no difference to a game" (seed: u32) {
+  var unpainted = if seed % 2 == 0 {
+    after(:depot, []).0
+  } else {
+    on_manifest(samples.drawn(seed)).0
+  }
+
+  var session = copy unpainted, rng = random.new(seed), paint = Map<Int, u8>(), furthest = 0
+  floor_size = session.game.floor().bytes.size
+  while session.game.phase() is :placing(lowest_gap) {
+    first = rng.below(floor_size)
+    (last, byte) = (min(first + rng.below(6), floor_size - 1), u8(rng.below(256)))
+    is_free = session.game.floor().crates().all(crate => crate.end <= first or last < crate.at)
+    expect session.respond("paint {first} {last} {byte.hex(2)}").starts_with("Refused") != is_free
+    if is_free {
+      for address in first..=last { paint[address] = byte }
+      furthest = max(furthest, last)
+    }
+
+    size = session.game.crate_size()
+    (line, at) = if rng.below(2) == 0 {
+      ("fit", lowest_gap)
+    } else {
+      anywhere = rng.below(floor_size)
+      ("{anywhere}", anywhere)
+    }
+
+    reply = session.respond(line)
+    expect reply == unpainted.respond(line)
+    if not reply.starts_with("Refused") {
+      paint.retain((address, _) => address < at or address >= at + size)
+    }
+
+    floor = session.game.floor()
+    for address in 0..floor_size {
+      expect floor.bytes[address] == (paint.get(address) else unpainted.game.floor().bytes[address])
+    }
+
+    expect session.peek().lines()[1..].size == max(furthest, floor.needed - 1) / 16 + 1
+  }
+
+  expect session.game.score() is not none and session.game.score() == unpainted.game.score()
+}

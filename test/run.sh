@@ -46,6 +46,11 @@ printf 'fit 255\npeek\n' | expect_sum '4265167870 4811' play --stock 256 --round
 printf 'fit all\npeek\nfit all\npeek\nfit all\npeek\nfit all\npeek\n' |
   expect_sum '3832412646 7000' play hangar
 
+# All of the largest floor that's played by hand can be painted, and then filled with crates.
+printf 'paint 0 255 dd\nfit all\n' | "$PROGRAM" play --stock 256 --rounds 1 > out
+expect_text ' 240 | dd  dd  dd  dd  dd  dd  dd  dd  dd  dd  dd  dd  dd  dd  dd  dd |'
+expect_text 'Score: 1000 of 1000'
+
 # Output that can't be written is reported, with exit code 1.
 for arguments in 'auto' 'play' '--help' 'play --help'; do
   code=0
