@@ -75,6 +75,14 @@ pub fn AnyGame.place(edit self, at: Int) fails Refusal {
 }
 
 pub fn AnyGame.paint(edit self, first: Int, last: Int, byte: u8) fails PaintRefusal {
+  claim succeeds == (old self).floor().can_paint(first, last)
+  claim if fails { identical(self, old self) }
+  claim if succeeds {
+    @floor().is_after_painting((old self).floor(), first, last, byte)
+  }
+
+  claim @differs_only_in_paint(old self) and @score() == (old self).score()
+
   match edit self {
     :adversary(game) => game.paint(first, last, byte)
     :manifest(game) => game.paint(first, last, byte)
@@ -121,4 +129,11 @@ pub spec fn AnyGame.is_same_round(self, other: AnyGame) -> Bool {
     and if self is :adversary(game) and other is :adversary(earlier) {
       game.positions == earlier.positions
     }
+}
+
+pub spec fn AnyGame.differs_only_in_paint(self, other: AnyGame) -> Bool {
+  @floor().differs_only_in_paint(other.floor())
+    and @is_same_round(other)
+    and @waiting() == other.waiting()
+    and @phase() == other.phase()
 }

@@ -67,6 +67,15 @@ pub fn Floor.place(edit self, at: Int, size: Size, count: Size = 1) fails Refusa
 // Sets the bytes from `first` to `last`, both included. They all have to be free, since a crate has
 // to leave with the bytes that it arrived with.
 pub fn Floor.paint(edit self, first: Int, last: Int, byte: u8) fails PaintRefusal {
+  claim succeeds == (old self).can_paint(first, last)
+  claim if fails { identical(self, old self) }
+  claim if succeeds { @is_after_painting(old self, first, last, byte) }
+
+  // No crate gains or loses a place that it could go.
+  claim every at: Int {
+    every size: Int { @has_room(at, size) == (old self).has_room(at, size) }
+  }
+
   if not (0 <= first < @bytes.size and 0 <= last < @bytes.size) { fail PaintRefusal.off_the_floor }
   if first > last { fail PaintRefusal.backwards }
   if @next_crate(first) is some(crate) and crate.at <= last { fail PaintRefusal.covered_by(crate) }
@@ -344,6 +353,38 @@ pub spec fn Floor.is_after_placing(self, before: Floor, at: Int, size: Int, coun
     and @stock == before.stock + count * size
     and @needed == max(before.needed, at + count * size)
     and @arrivals == before.arrivals + count
+    and every address in 0..@bytes.size {
+      at <= address < at + count * size or @bytes[address] == before.bytes[address]
+    }
+}
+
+// Whether each byte that's free has the value that it had on the earlier floor.
+pub spec fn Floor.keeps_free_bytes(self, before: Floor) -> Bool {
+  @bytes.size == before.bytes.size and every address in 0..@bytes.size {
+    if @has_room(address, 1) { @bytes[address] == before.bytes[address] }
+  }
+}
+
+pub spec fn Floor.can_paint(self, first: Int, last: Int) -> Bool {
+  first <= last and @has_room(first, last - first + 1)
+}
+
+// Whether this floor is the earlier one with just these bytes set, and the same crates on it.
+pub spec fn Floor.is_after_painting(self, before: Floor, first: Int, last: Int, byte: u8) -> Bool {
+  @differs_only_in_paint(before)
+    and @painted_end == max(before.painted_end, last + 1)
+    and every address in 0..@bytes.size {
+      @bytes[address] == if first <= address <= last { byte } else { before.bytes[address] }
+    }
+}
+
+// The same rows hold the same cargo, so only free bytes can differ.
+pub spec fn Floor.differs_only_in_paint(self, other: Floor) -> Bool {
+  @bytes.size == other.bytes.size
+    and @rows == other.rows
+    and @stock == other.stock
+    and @needed == other.needed
+    and @arrivals == other.arrivals
 }
 
 // The crates of one row are apart already, since its stride is at least their size.

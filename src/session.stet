@@ -34,6 +34,7 @@ pub fn Session.respond(edit self, line: Str) -> Text uses nothing {
   // Only a move or paint changes the game.
   claim request.parse(line) is some(:put(_) | :fit(_) | :fit_all | :paint(_, _, _))
     or identical(@game, old @game)
+  claim if request.parse(line) is some(:paint(_, _, _)) { @game.differs_only_in_paint(old @game) }
 
   // The player is never left waiting for a shipment.
   claim if old @game.phase() is not :round_over { @game.phase() is not :round_over }
@@ -75,9 +76,15 @@ fn Session.fit(edit self, count: Int) -> Text {
     session.game.waiting() == old @game.waiting() - count or session.game.phase() is :jammed
   }
 
+  claim before Session.move_on(session) {
+    session.game.floor().keeps_free_bytes((old @game).floor())
+  }
+
   check_waiting(@game, count) catch refused { return refusal(refused) }
   var addresses = List<Text>()
   while addresses.size < count and @game.phase() is :placing(_) {
+    invariant @game.floor().keeps_free_bytes((old @game).floor())
+
     addresses.push("{first_fit.place(edit @game)}")
   }
 
@@ -85,6 +92,13 @@ fn Session.fit(edit self, count: Int) -> Text {
 }
 
 fn Session.paint(edit self, first: Int, last: Int, byte: u8) -> Text {
+  claim @game.differs_only_in_paint(old @game)
+  claim if (old @game).floor().can_paint(first, last) {
+    @game.floor().is_after_painting((old @game).floor(), first, last, byte)
+  } else {
+    identical(self, old self)
+  }
+
   @game.paint(first, last, byte) catch reason {
     message = match reason {
       :off_the_floor => "the floor is bytes 0 to {@game.floor().bytes.size - 1}"
@@ -291,6 +305,7 @@ spec fn has_placed(game: AnyGame, before: AnyGame, addresses: [Int]) -> Bool {
   game.is_same_round(before)
     and game.floor().arrivals == before.floor().arrivals + addresses.size
     and game.waiting() == before.waiting() - addresses.size
+    and game.floor().keeps_free_bytes(before.floor())
     and earlier.is_prefix_of(crates)
     and crates.size == earlier.size + addresses.size
     and every i in 0..addresses.size {
