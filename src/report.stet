@@ -53,8 +53,6 @@ pub fn first_fit_game(level: Level) -> Text uses nothing {
   var game = Game.new(level)
   var rows: List<List<Text>> = [["round", "crate size", "arrived", "shipped out", "floor needed"]]
   while game.score() is none {
-    invariant game.level == level
-
     // Each round begins with a stock limit's worth of fresh floor.
     invariant game.phase is :finished or game.floor.needed <= level.stock_limit * (game.round - 1)
     decreases game.rounds_left()
