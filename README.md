@@ -37,7 +37,22 @@ of 1000, but you needn't. If you leave no gap for the next crate, you're jammed,
 | `fit`, `fit 5`, `fit all` | have first fit place some of this round's crates |
 | `scout` | see what would ship out if the round ended now, and how the adversary decides |
 | `peek` | see the floor's real bytes, in hex |
+| `paint 4 dd`, `paint 4 9 dd` | set byte 4, or bytes 4 to 9, to a value of two hex digits, and then peek |
 | `look`, `help`, `quit` | draw the floor again, read the rules, or leave |
+
+Stale bytes look just like cargo, so paint the floor as a debugging heap would, and `peek` later to
+see which bytes were used again. Paint stays until a crate is put down on it or it's painted over,
+and it makes no difference to the game. Only free bytes can be painted, so a range that touches a
+crate is refused.
+
+    > paint 0 23 dd
+    ...
+    > 0 2 17
+    ...
+    > peek
+    Crates are in brackets. Other bytes are unused or stale.
+       0 |[c1] dd [70] dd  dd  dd  dd  dd  dd  dd  dd  dd  dd  dd  dd  dd |
+      16 | dd [c9] dd  dd  dd  dd  dd  dd |
 
 ## Your own workload
 On the small levels, the usual allocators all tie against the adversary. To see them differ, write a
@@ -116,8 +131,14 @@ In both kinds of game:
   line. Reading the addresses from what's typed is only tested.
 - `fit` gives each crate the lowest gap that fits. `fit 5` places five, unless it's refused or the
   floor jams. A game is jammed only if there's no gap, and then it scores 0.
-- A line that isn't a move changes nothing in the game. When a round is over, its shipment leaves
-  before the next line is read. That changes no byte of the floor, and the last shipment empties it.
+- `paint` is accepted exactly when its addresses are in order and all of its bytes are free and on
+  the floor. Then it sets just those bytes, and otherwise it changes nothing. Putting a crate down
+  writes no byte outside it, so paint stays until it's covered or painted again.
+- Painting changes no crate, and nor does it change where one may go, the stock, the floor needed
+  or the round. That the rest of the game then goes the same way, to the same score, is only tested.
+- A line that isn't a move or `paint` changes nothing in the game. When a round is over, its shipment
+  leaves before the next line is read. That changes no byte of the floor, and the last shipment
+  empties it.
 - The game never hangs while it answers a line, or while `auto` plays.
 
 Against the adversary:
@@ -148,7 +169,8 @@ The inspection still reads every byte of each crate that leaves, and stops the p
 wrong. Given the proofs, that would take a fault in the compiler or the machine.
 
 ## What's only tested
-- The same moves earn the same score, when a game is played again.
+- The same moves earn the same score, when a game is played again, with or without paint between
+  them.
 - Other wrong bytes are unlikely to look right. Cargo comes from a hash, so one wrong byte has about
   1 chance in 256 of being the right one. Fewer than eight bytes from another tile, or a run of
   smaller crates, are only tried on samples.
@@ -159,5 +181,7 @@ wrong. Given the proofs, that would take a fault in the compiler or the machine.
   compared with plain models, both as the allocators play them and with crates put anywhere.
 - The built program gives the untuned one's output on the largest levels, on one core or several, and
   finishes the harbor in seconds. Whole games are also compared with two plain models.
-- Which command a line stands for, and that the right one is run.
+- Which command a line stands for, and that the right one is run. That includes reading `paint`'s
+  addresses and byte.
+- How many rows `peek` shows, and which reason a refused `paint` is given.
 - The messages, the pictures, the numbers in them, and the exit codes.
