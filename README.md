@@ -115,51 +115,53 @@ floor. Comparing 200,000 lines takes about 3 s and 20 MB with 2,000 crates of ab
 once, and about a minute with 100,000.
 
 ## What's proved
-These hold unless the program panics, and it isn't proved that it never does. The proofs trust the
-compiler, and that a loop on several cores does what a plain loop would.
+The proofs are about the game's rules. Reading the command line, a manifest or what you type is only
+tested, and so is what's printed, including the score.
+
+These hold unless the program stops with an internal error (a panic), and it isn't proved that it
+never does. The proofs trust the compiler, and that a loop on several cores does what a plain loop
+would.
 
 In both kinds of game:
 - No two crates overlap, and none hangs off the floor.
 - A crate never moves, and holds the bytes that it arrived with for as long as it's on the floor.
   That covers the code that writes them with vectors, on all the cores.
-- Each crate that leaves is inspected first, and the inspection passes exactly when every one of its
-  bytes is right. Cargo is made in tiles, of 256 bytes for each of 256 crates. Eight bytes in a row
-  of one crate, within one tile, never pass for the bytes at the same place in another tile.
-- A crate is refused exactly when it would overlap another or hang off the floor. A line of
-  addresses is accepted exactly when a crate is waiting for each and they all have room, and then
-  each goes where it was asked to. A refusal changes nothing in the game, even partway through a
-  line. Reading the addresses from what's typed is only tested.
-- `fit` gives each crate the lowest gap that fits. `fit 5` places five, unless it's refused or the
-  floor jams. A game is jammed only if there's no gap, and then it scores 0.
+- Each crate that leaves is inspected first, and passes exactly when every one of its bytes is right.
+- A line of addresses is accepted exactly when a crate is waiting for each, and none would overlap
+  another or hang off the floor. Then each goes where it was asked to. A refusal changes nothing in
+  the game, even partway through a line.
+- `fit` gives each crate the lowest gap that fits. `fit 5` is refused if fewer than five are waiting,
+  and otherwise places five, unless the floor jams first.
+- A game is jammed only if no gap fits the next crate, and then it scores 0.
 - `paint` is accepted exactly when its addresses are in order and all of its bytes are free and on
-  the floor. Then it sets just those bytes, and otherwise it changes nothing. Putting a crate down
-  writes no byte outside it, so paint stays until it's covered or painted again.
-- Painting changes no crate, and nor does it change where one may go, the stock, the floor needed
-  or the round. That the rest of the game then goes the same way, to the same score, is only tested.
-- A line that isn't a move or `paint` changes nothing in the game. When a round is over, its shipment
-  leaves before the next line is read. That changes no byte of the floor, and the last shipment
-  empties it.
-- The game never hangs while it answers a line, or while `auto` plays.
+  the floor. Then it sets just those bytes, and otherwise it changes nothing.
+- Paint stays until it's covered or painted again: putting a crate down writes no byte outside it,
+  and shipping one out writes none.
+- Painting doesn't change the crates, where one may go, the stock, the floor needed or the round.
+  That the rest of the game then goes the same way, to the same score, is only tested.
+- Only addresses, `fit` and `paint` change the game.
+- When a round is over, its shipment leaves before the next line is read. The last shipment takes
+  every crate.
+- The game never hangs while it answers a line, or while `auto` plays. How long it takes isn't proved.
 
 Against the adversary:
 - The stock, which is the crates' total size, never exceeds the limit, even counting the crates that
   are waiting. Each round has as many crates as the limit allows.
-- The adversary picks the half of its positions that wastes more, or the shifted half on a tie. The
-  waste is the spacing less the crate's size, added up over the crates that cover a position.
-- Between rounds, exactly the crates that cover a position stay, and they stay where they are. The
-  crate size doubles.
-- `auto` gives each crate the lowest gap that fits, though it fills a gap in one move. It never jams.
+- Between rounds, the adversary drops every other one of its positions. It keeps the half that wastes
+  more, or on a tie the half that starts later. Each crate that covers a kept position wastes the
+  distance between those positions, less its own size.
+- Exactly the crates that cover a kept position stay, and the next round's crates are twice as large.
+- `auto` gives each crate the lowest gap that fits, and never jams.
 - A finished game's score is 1000 times the bound, divided by the floor needed and rounded down. The
   bound is the formula in NOTES.md.
 - Nobody can beat the bound, however they play, so no score is over 1000.
 
-On a manifest, once it has been read into crates, rounds and a peak, which is only tested:
+On a manifest, provided that its crates, rounds and peak stock were read correctly:
 - The crates arrive in order, each with its own size. Between rounds, exactly the crates that the
-  round lists leave, and the others stay where they are.
-- The gaps that an allocator chooses from are exactly the floor's whole runs of free bytes. It puts
-  each crate at the start of the one that its rule names, and that move is never refused. It plays on
-  until the game is finished or jammed.
-- A finished game's score is 1000 times the peak, divided by the floor needed and rounded down.
+  manifest names there leave.
+- An allocator puts each crate at the start of the gap that its rule names, out of all the floor's
+  gaps. That move is never refused, and it plays on until the game is finished or jammed.
+- A finished game's score is 1000 times the peak stock, divided by the floor needed and rounded down.
 
 `stet prove --list-claims` lists the claims. The compiler also checks that no move, and no answer to
 a line, uses the clock, random numbers or any other input.
@@ -171,9 +173,10 @@ wrong. Given the proofs, that would take a fault in the compiler or the machine.
 ## What's only tested
 - The same moves earn the same score, when a game is played again, with or without paint between
   them.
-- Other wrong bytes are unlikely to look right. Cargo comes from a hash, so one wrong byte has about
-  1 chance in 256 of being the right one. Fewer than eight bytes from another tile, or a run of
-  smaller crates, are only tried on samples.
+- A stray write is unlikely to leave a crate's bytes looking right. Cargo comes from a hash, so one
+  stray byte has about 1 chance in 256 of being the right one. Just one case is proved. Cargo is made
+  in tiles, of 256 bytes for each of 256 crates, and eight bytes in a row of one crate, within one
+  tile, never match those at the same place in another tile.
 - The bound can be met, in every game against the adversary that fits on a screen.
 - Reading a manifest: its faults, its rounds, who leaves after each, and its peak. So it's only
   tested that no score on a manifest is over 1000.
@@ -181,7 +184,7 @@ wrong. Given the proofs, that would take a fault in the compiler or the machine.
   compared with plain models, both as the allocators play them and with crates put anywhere.
 - The built program gives the untuned one's output on the largest levels, on one core or several, and
   finishes the harbor in seconds. Whole games are also compared with two plain models.
-- Which command a line stands for, and that the right one is run. That includes reading `paint`'s
-  addresses and byte.
+- Which game the command line asks for, which command a typed line stands for, and that the right
+  one is run, with the addresses, count or byte that you typed.
 - How many rows `peek` shows, and which reason a refused `paint` is given.
 - The messages, the pictures, the numbers in them, and the exit codes.
