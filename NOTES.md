@@ -1,10 +1,7 @@
 # Notes
 
 ## Open questions about the spec
-- **What should `paint` do to a byte that a crate is on?** The ticket lists no refusal for it, but
-  painting there would break rule 2. So the whole line is refused, and names the lowest crate in the
-  way: "Refused: that would paint over the crate at 4." Painting just the free bytes around the
-  crates would keep the rule too.
+None.
 
 ## Rules that must always hold
 1. No two crates ever overlap, and none hangs off the floor.
@@ -21,12 +18,16 @@
 12. An allocator's moves, played by hand, earn the score in its row.
 13. A painted byte keeps its value until a crate is put down on it, or it's painted again.
 14. Painting never changes where a crate may go, or what a game scores.
+15. A manifest of up to 400,000 lines, with up to 200,000 crates of about 100 bytes at once, is
+    compared in seconds, whatever order they leave in and however many gaps they leave.
 
 ## Other rules
 - The floor that you needed runs from byte 0 to the end of the furthest crate that you ever placed.
 - A player who leaves no gap for the next crate is jammed, and scores 0.
 - After the last round, every crate ships out.
 - A line of moves can't run on into the next round. There's no undo, since crates never move.
+- A `paint` that touches a crate is refused whole, and names the lowest crate in the way by its first
+  address: "Refused: that would paint over the crate at 4."
 - `paint` checks the floor's ends first, then the addresses' order, and then the crates. A refused
   line changes nothing, not even the rows that `peek` shows.
 - `peek` shows the first row, and enough more to reach the floor needed and the furthest byte that
