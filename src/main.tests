@@ -535,3 +535,119 @@ test "paint adds nothing to the floor that one crate needed" with scenarios {
     () => expect_transcript("play --manifest m.txt", transcript),
   )
 }
+
+// The lines that `line` gives for each number below `count`.
+fn numbered_lines(count: Size, line: fn(Int) -> Text) -> Text {
+  List.filled_by(count, i => "{line(i)}\n").join("")
+}
+
+fn expect_output(text: Str, arguments: Str, expected: Str) {
+  with_manifest(text, () => expect run_command(arguments) == CommandResult { stdout: expected })
+}
+
+test "crates leave in the order that they came" with scenarios {
+  text = "floor 268435456\n"
+    + numbered_lines(20, i => "in c{i} 100")
+    + numbered_lines(20, i => "out c{i}")
+    + "in z 1\n"
+  expected = """
+    Floor of 268,435,456 bytes, 21 crates, peak stock 2,000 bytes.
+
+    allocator  floor needed  score
+        first         2,000   1000
+         best         2,000   1000
+        worst         2,000   1000
+         next         2,000   1000
+
+    """
+  expect_output(text, "auto --manifest m.txt", expected)
+}
+
+fn churn() -> Text {
+  "floor 268435456\n"
+    + numbered_lines(50, i => "in c{i} {1 + i % 10}")
+    + numbered_lines(25, i => "out c{19 * i % 50}\nin d{i} {1 + i % 9}")
+}
+
+test "crates leave from all over the floor, and others take their places" with scenarios {
+  expected = """
+    Floor of 268,435,456 bytes, 75 crates, peak stock 275 bytes.
+
+    allocator  floor needed  score
+        first           301    913
+         best           284    968
+        worst           316    870
+         next           301    913
+
+    """
+  expect_output(churn(), "auto --manifest m.txt", expected)
+}
+
+test "next fit goes round and round a floor that churns" with scenarios {
+  first_round = "0 1 3 6 10 15 21 28 36 45 55 56 58 61 65 70 76 83 91 100 110 111 113 116 "
+    + "120 125 131 138 146 155 165 166 168 171 175 180 186 193 201 210 "
+    + "220 221 223 226 230 235 241 248 256 265\n"
+  later_rounds =
+    "0 100 102 105 131 201 28 275 283 3 4 45 48 65 76 146 248 292 10 11 52 116 180 193 265\n"
+  expected = first_round + later_rounds.replace(" ", "\n")
+  expect_output(churn(), "auto --manifest m.txt --moves next", expected)
+}
+
+// The last five crates are each a byte too long for the gaps that the first ten leave.
+fn comb(floor_size: Size) -> Text {
+  "floor {floor_size}\n"
+    + numbered_lines(10, i => "in c{i} 100")
+    + numbered_lines(5, i => "out c{2 * i}")
+    + numbered_lines(5, i => "in d{i} 101")
+}
+
+test "a comb of gaps that are just too small jams every allocator" with scenarios {
+  expected = """
+    Floor of 1,504 bytes, 15 crates, peak stock 1,005 bytes.
+
+    allocator       floor needed  score
+        first  jammed at line 21      0
+         best  jammed at line 21      0
+        worst  jammed at line 21      0
+         next  jammed at line 21      0
+
+    """
+  expect_output(comb(1504), "auto --manifest m.txt", expected)
+}
+
+test "best fit fills a comb's gaps once the floor's end is full" with scenarios {
+  text = comb(1505) + "out c3\nin e 100\nin f 60\nin g 40\nin h 300\n"
+  expected = "0 100 200 300 400 500 600 700 800 900\n1000 1101 1202 1303 1404\n0 600 660 200\n"
+  expect_output(text, "auto --manifest m.txt --moves best", expected)
+}
+
+test "paint that touches crates is refused for the lowest, by its first address" with scenarios {
+  transcript = """
+    THE FRAGMENTED WAREHOUSE
+    Floor of 12 bytes, 3 crates, peak stock 7 bytes.
+    Type an address to put a crate down, or `help` for the rules.
+
+    Round 1 of 1: hi (3), lo (3), z (1) to place. Stock 0. Floor 0, peak 7.
+       0 |  0   1   2   3   4   5   6   7   8   9  10  11 |
+    > 8 2
+    Round 1 of 1: z (1) to place. Stock 6. Floor 11, peak 7.
+       0 |  0   1 [lo========]  5   6   7 [hi========] 11 |
+    > paint 0 11 dd
+    Refused: that would paint over the crate at 2.
+    > paint 4 9 dd
+    Refused: that would paint over the crate at 2.
+    > paint 5 8 dd
+    Refused: that would paint over the crate at 8.
+    > paint 10 dd
+    Refused: that would paint over the crate at 8.
+    > quit
+    You left before the end, so there's no score.
+
+    """
+  with_manifest("floor 12\nin hi 3\nin lo 3\nin z 1\n", () => {
+    expect run_command(
+      "play --manifest m.txt",
+      input: "8 2\npaint 0 11 dd\npaint 4 9 dd\npaint 5 8 dd\npaint 10 dd\n",
+    ) == CommandResult { stdout: transcript }
+  })
+}
