@@ -7,7 +7,7 @@ import ./row { Row, cover_their_crates, covers_its_crates, crates_in, no_hole_fi
 
 pub type Floor {
   pub readonly bytes: List<u8>,
-  pub readonly rows: List<Row>,  // These are in the order that they arrived.
+  pub readonly rows: List<Row>,  // in the order that they arrived, until `ship` is called
   pub readonly stock: Size,      // the bytes that crates cover now
   pub readonly needed: Size,     // the end of the furthest crate that there has ever been
   pub readonly arrivals: Size,
@@ -112,10 +112,11 @@ pub fn Floor.keep_only(edit self, stays: fn(Crate) -> Bool) {
   @stock = @rows.sum(row => row.stock())
 }
 
-// Ships out one row, as `keep_only` would, but without a look at each of the others.
+// Ships out one row, as `keep_only` would, but without a look at each of the others. The last row
+// takes its place in the list, so that the rest needn't shift.
 pub fn Floor.ship(edit self, index: Size) {
   require index < @rows.size
-  claim @rows == (old @rows)[..index] + (old @rows)[index + 1..]
+  claim @rows == (old @rows).swap_removed(index)
 
   // It was inspected, and passed.
   claim any cargo.are_intact(bytes, leaving, _) returned true {
@@ -128,7 +129,7 @@ pub fn Floor.ship(edit self, index: Size) {
   if not cargo.are_intact(@bytes, [row]) { panic("a crate was damaged") }
 
   @stock -= row.stock()
-  _ = @rows.remove(index)
+  _ = @rows.swap_remove(index)
 }
 
 // The crates of these rows that are wanted.
@@ -212,7 +213,7 @@ pub fn Floor.crate_at(self, address: Int) -> Crate? {
 
 pub fn Floor.crate_count(self) -> Size { @rows.sum(row => row.count) }
 
-// The crates, in the order that they arrived. Like `Row.crates`, it isn't for large floors.
+// The crates, in the order of their rows. Like `Row.crates`, it isn't for large floors.
 pub fn Floor.crates(self) -> List<Crate> {
   claim result == @crate_list()
 
@@ -325,7 +326,7 @@ pub spec fn never_overlap(crates: [Crate]) -> Bool {
   }
 }
 
-// Every crate on the floor, in the order that they arrived.
+// Every crate on the floor, in the order of their rows.
 pub spec fn Floor.crate_list(self) -> List<Crate> { crates_in(@rows) }
 
 // Whether a crate of this size may be put down here.

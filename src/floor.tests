@@ -28,7 +28,8 @@ test "shipping one row frees its bytes, and leaves the others alone" {
   gone = each(0..3)
   expected.keep_only(crate => crate.number != gone)
   floor.ship(gone)
-  expect floor == expected and floor.rows.size == 2
+  expect floor.rows.size == 2 and floor.rows.sorted_by(row => row.first.number) == expected.rows
+  expect Floor { ..floor, rows: expected.rows } == expected
 }
 
 test "paint may touch crates and the walls, but not go over them" {

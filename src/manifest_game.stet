@@ -17,13 +17,14 @@ pub type ManifestGame {
   pub readonly waiting: Size,       // this round's crates that haven't been placed
   pub readonly previous_end: Size,  // where the latest crate ends, even if it has left
   pub readonly phase: Phase,
+  row_indexes: Map<Size, Size>,  // where each crate is among the floor's rows, by its number
 }
   claim @floor.bytes.size == @manifest.floor_size and lists_gaps(@free, @floor)
   claim 1 <= @round <= @manifest.rounds.size
     and @floor.arrivals + @waiting == @manifest.rounds[@round - 1].end
   claim describes(@phase, @floor, @waiting, @manifest.size_of(@floor.arrivals))
   claim if @phase is :finished { @round == @manifest.rounds.size and @floor.rows.is_empty() }
-  claim are_single_crates(@floor)
+  claim are_single_crates(@floor) and finds_rows(@row_indexes, @floor.rows)
 
 pub fn ManifestGame.new(take manifest: Frozen<Manifest>) -> ManifestGame uses nothing {
   claim result.manifest == manifest and result.round == 1 and result.previous_end == 0
@@ -34,7 +35,16 @@ pub fn ManifestGame.new(take manifest: Frozen<Manifest>) -> ManifestGame uses no
   free = FreeList.new(manifest.floor_size)
   waiting = manifest.rounds[0].end
   phase = phase_of(floor, free, manifest.arrivals[..waiting])
-  ManifestGame { manifest, floor, free, round: 1, waiting, previous_end: 0, phase }
+  ManifestGame {
+    manifest,
+    floor,
+    free,
+    round: 1,
+    waiting,
+    previous_end: 0,
+    phase,
+    row_indexes: Map(),
+  }
 }
 
 // The crates that are waiting, with the next one first.
@@ -68,6 +78,7 @@ pub fn ManifestGame.place(edit self, at: Int) fails Refusal uses nothing {
   @floor.place(at, length)
   proof placing_takes_room(@floor, old @floor, at, length, 1)
   @free.occupy(at, at + length)
+  @row_indexes[@floor.arrivals - 1] = @floor.rows.size - 1
   @previous_end = at + length
   @waiting -= 1
   @phase = phase_of(@floor, @free, @manifest.arrivals[@floor.arrivals..@floor.arrivals + @waiting])
@@ -89,18 +100,18 @@ pub fn ManifestGame.end_round(edit self) uses nothing {
   } else {
     @phase is not :finished | :round_over
       and @round == old @round + 1
-      and @floor.rows
-        == (old @floor.rows).filter(row => not (old self).leaving().has(row.first.number))
+      and are_left_after(@floor.rows, old @floor.rows, (old self).leaving())
   }
 
   if @is_last_round() {
     @floor.keep_only(_ => false)
     @free = FreeList.new(@manifest.floor_size)
+    @row_indexes.clear()
     @phase = :finished
     return
   }
 
-  ship_out(edit @floor, edit @free, @manifest.rounds[@round - 1].leaving)
+  ship_out(edit @floor, edit @free, edit @row_indexes, @manifest.rounds[@round - 1].leaving)
   @round += 1
   next = @manifest.rounds[@round - 1]
   @waiting = next.end - next.first
@@ -123,33 +134,36 @@ pub fn ManifestGame.score(self) -> Int? uses nothing {
   }
 }
 
-fn ship_out(edit floor: Floor, edit free: FreeList, numbers: [Size]) {
+fn ship_out(
+  edit floor: Floor,
+  edit free: FreeList,
+  edit row_indexes: Map<Size, Size>,
+  numbers: [Size],
+) {
   proved require lists_gaps(free, floor) and are_single_crates(floor)
-  claim lists_gaps(free, floor) and are_single_crates(floor)
-  claim floor.rows == (old floor).rows.filter(row => not numbers.has(row.first.number))
+  proved require finds_rows(row_indexes, floor.rows)
+  claim lists_gaps(free, floor) and are_single_crates(floor) and finds_rows(row_indexes, floor.rows)
+  claim are_left_after(floor.rows, (old floor).rows, numbers)
   claim floor.bytes == (old floor).bytes
     and floor.needed == (old floor).needed
     and floor.arrivals == (old floor).arrivals
 
   for done, number in numbers {
     invariant lists_gaps(free, floor) and are_single_crates(floor)
-    invariant floor.rows
-      == (old floor).rows.filter(row => not numbers[..done].has(row.first.number))
+    invariant finds_rows(row_indexes, floor.rows)
+    invariant are_left_after(floor.rows, (old floor).rows, numbers[..done])
     invariant floor.bytes == (old floor).bytes
       and floor.needed == (old floor).needed
       and floor.arrivals == (old floor).arrivals
 
     spec earlier = floor
-    index = floor.rows.partition_point(row => row.first.number < number)
-    crate = floor.rows[index].first
-    if crate.number != number {
-      panic("a manifest only ships out crates that are on the floor")
-    }
+    index = row_indexes.swap_remove(number)
+      else panic("a manifest only ships out crates that are on the floor")
 
+    crate = floor.rows[index].first
     floor.ship(index)
+    if floor.rows.get(index) is some(moved) { row_indexes[moved.first.number] = index }
     proof shipping_frees_room(floor, earlier, index)
-    proof only_one_has_the_number(earlier.rows, index)
-    proof one_more_leaves((old floor).rows, numbers, done)
     free.release(crate.at, crate.end)
   }
 }
@@ -186,11 +200,20 @@ spec fn lists_gaps(free: FreeList, floor: Floor) -> Bool {
   every address: Int { free.has(address) == floor.has_room(address, 1) }
 }
 
-// Whether each row is one crate, and they're in the order of their numbers.
+// Whether each row is one crate, which has arrived.
 spec fn are_single_crates(floor: Floor) -> Bool {
-  every j in 0..floor.rows.size {
-    floor.rows[j].count == 1
-      and floor.rows[j].first.number < floor.arrivals
-      and every i in 0..j { floor.rows[i].first.number < floor.rows[j].first.number }
-  }
+  every row in floor.rows { row.count == 1 and row.first.number < floor.arrivals }
+}
+
+// Whether the map has just the rows' numbers, each with its row's index.
+spec fn finds_rows(row_indexes: Map<Size, Size>, rows: [Row]) -> Bool {
+  (every index, row in rows { row_indexes.get(row.first.number) == index })
+    and every number, index in row_indexes {
+      index < rows.size and rows[index].first.number == number
+    }
+}
+
+// Whether these are the earlier rows, in any order, without just those that have these numbers.
+spec fn are_left_after(rows: [Row], earlier: [Row], numbers: [Size]) -> Bool {
+  is_permutation(rows, earlier.filter(row => not numbers.has(row.first.number)))
 }

@@ -12,7 +12,8 @@ fn after_first_round() -> ManifestGame {
 
 test "between rounds, just the crates that are named leave" {
   game = after_first_round()
-  expect game.floor.crates().map(crate => "{crate.number} at {crate.at}") == ["1 at 4", "3 at 8"]
+  crates = game.floor.crates().map(crate => "{crate.number} at {crate.at}")
+  expect crates.sorted() == ["1 at 4", "3 at 8"]
   expect game.floor.bytes[4] == cargo_byte(1, 0) and game.floor.bytes[8] == cargo_byte(3, 0)
   expect game.round == 2 and game.queue().map(crate => crate.name) == ["x7", "list"]
   expect game.phase == :placing(0) and game.score() is none

@@ -241,8 +241,8 @@ test "wherever they're put, a manifest's crates stay intact until they're due ou
       ["out", name] => _ = model.swap_remove(name)
       ["in", name, digits] => {
         floor = copy session.game.floor()
-        expect floor.crates().map(crate => (Int(crate.number), Int(crate.at), Int(crate.size())))
-          == model.values().sorted()
+        crates = floor.crates().map(crate => (Int(crate.number), Int(crate.at), Int(crate.size())))
+        expect crates.sorted() == model.values().sorted()
         for crate in floor.crates() {
           expect floor.bytes[crate.at..crate.end]
             == List.filled_by(crate.size(), i => cargo_byte(crate.number, i))

@@ -12,8 +12,7 @@ pub proof fn room_is_in_gaps(floor: Floor, free: FreeList, size: Int) {
 
 proof fn shipping_frees_room(floor: Floor, before: Floor, index: Int) {
   require 0 <= index < before.rows.size, before.rows[index].count == 1
-  require floor.rows == before.rows[..index] + before.rows[index + 1..],
-    floor.bytes.size == before.bytes.size
+  require floor.rows == before.rows.swap_removed(index), floor.bytes.size == before.bytes.size
 
   spec crate = before.rows[index].first
   claim every address in crate.at..crate.end { not before.has_room(address, 1) }
@@ -22,22 +21,4 @@ proof fn shipping_frees_room(floor: Floor, before: Floor, index: Int) {
   }
 
   prove every address: Int { before.rows[index].covers(address) == crate.covers(address) }
-}
-
-proof fn only_one_has_the_number(rows: [Row], index: Int) {
-  require 0 <= index < rows.size
-  require every j in 0..rows.size {
-    every i in 0..j { rows[i].first.number < rows[j].first.number }
-  }
-
-  claim rows[..index] + rows[index + 1..]
-    == rows.filter(row => row.first.number != rows[index].first.number)
-}
-
-proof fn one_more_leaves(rows: [Row], numbers: [Size], done: Int) {
-  require 0 <= done < numbers.size
-  claim rows.filter(row => not numbers[..done + 1].has(row.first.number))
-    == rows
-      .filter(row => not numbers[..done].has(row.first.number))
-      .filter(row => row.first.number != numbers[done])
 }
