@@ -49,12 +49,26 @@ pub fn Floor.place(edit self, at: Int, size: Size, count: Size = 1) fails Refusa
   claim if fails { identical(self, old self) }
   claim if succeeds { @is_after_placing(old self, at, size, count) }
 
-  length = count * size
-  if at < 0 or at > @bytes.size - length { fail Refusal.off_the_floor }
-  if @may_overlap(at, at + length) and @next_crate(at) is some(other) and other.at < at + length {
-    fail Refusal.overlaps(other)
-  }
+  @check_room(at, count * size)
+  @place_in_gap(at, size, count)
+}
 
+// Says why these bytes can't take a crate, if they can't. It looks at every row.
+pub fn Floor.check_room(self, at: Int, length: Size) fails Refusal {
+  require length > 0
+  claim succeeds == @has_room(at, length)
+
+  if at < 0 or at > @bytes.size - length { fail Refusal.off_the_floor }
+  if @next_crate(at) is some(other) and other.at < at + length { fail Refusal.overlaps(other) }
+}
+
+// This is `place`, for a caller that knows that there's room.
+pub fn Floor.place_in_gap(edit self, at: Size, size: Size, count: Size = 1) {
+  require size > 0, count > 0
+  proved require @has_room(at, count * size)
+  claim @is_after_placing(old self, at, size, count)
+
+  length = count * size
   row = Row { first: Crate { number: @arrivals, at, end: at + size }, count, step: 1 }
   cargo.pack(edit @bytes, row)
   @rows.push(row)
@@ -218,16 +232,6 @@ pub fn Floor.crates(self) -> List<Crate> {
   claim result == @crate_list()
 
   @rows.flat_map(row => row.crates())
-}
-
-// Whether any of these bytes is between a row's two ends. A manifest may have thousands of rows, in
-// no order, so this is much quicker than `next_crate`: it has no branch that's hard to predict.
-fn Floor.may_overlap(self, at: Size, end: Size) -> Bool {
-  claim result or every row in @rows {
-    every address in at..end { not row.covers(address) }
-  }
-
-  at < @needed and @rows.any(row => max(row.first.at, at) < min(row.end(), end))
 }
 
 // The lowest crate that covers this address or lies beyond it.

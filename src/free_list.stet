@@ -19,6 +19,15 @@ pub fn FreeList.new(floor_size: Size) -> FreeList {
   FreeList { gaps: [Gap { at: 0, end: floor_size }] }
 }
 
+// Whether this many bytes are free, from this address on.
+pub fn FreeList.has_room(self, at: Int, size: Size) -> Bool {
+  require size > 0
+  claim result == every address in at..at + size { @has(address) }
+
+  index = @gaps.partition_point(gap => gap.end <= at)
+  @gaps.get(index) is some(gap) and gap.at <= at <= gap.end - size
+}
+
 // Takes the bytes `at..end` out of the gap that they're in.
 pub fn FreeList.occupy(edit self, at: Size, end: Size) {
   proved require at < end and every address in at..end { @has(address) }

@@ -19,6 +19,7 @@ test "the gaps are the whole runs of free bytes" (steps: List<(Address, Width)>)
   var free = FreeList.new(12), is_free = List.filled(12, true)
   for (at, width) in steps {
     end = min(at + width, 12)
+    expect free.has_room(at, width) == (end == at + width and is_free[at..end].all(it => it))
     if is_free[at..end].all(it => it) {
       free.occupy(at, end)
       is_free[at..end].fill(false)

@@ -74,8 +74,11 @@ pub fn ManifestGame.place(edit self, at: Int) fails Refusal uses nothing {
   claim if succeeds { @waiting == old @waiting - 1 and @previous_end == at + size }
   claim @manifest == old @manifest and @round == old @round and @phase is not :finished
 
+  // The floor may have very many rows, so it's only asked for the reason for a refusal.
   length = @crate_size()
-  @floor.place(at, length)
+  if not @free.has_room(at, length) { @floor.check_room(at, length) }
+
+  @floor.place_in_gap(at, length)
   proof placing_takes_room(@floor, old @floor, at, length, 1)
   @free.occupy(at, at + length)
   @row_indexes[@floor.arrivals - 1] = @floor.rows.size - 1
