@@ -1,5 +1,5 @@
 // The four built-in players of a manifest.
-import ./free_list { Gap }
+import ./gap { Gap }
 import ./manifest { Manifest }
 import ./manifest_game { ManifestGame, room_is_in_gaps }
 

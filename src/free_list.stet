@@ -1,10 +1,7 @@
 // The gaps on a floor, in order, so that an allocator needn't work them out from the crates.
 part proofs/free_list
 
-// A whole run of free bytes, `at..end`.
-pub data Gap { at: Size, end: Size } where at < end
-
-pub fn Gap.size(self) -> Size { @end - @at }
+import ./gap { Gap }
 
 pub type FreeList { pub readonly gaps: List<Gap> }
   // No two gaps touch, or they'd be one.

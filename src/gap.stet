@@ -1,0 +1,9 @@
+// A gap on the floor, and the terms for a search among gaps.
+
+// A whole run of free bytes, `at..end`.
+pub data Gap { at: Size, end: Size } where at < end
+
+pub fn Gap.size(self) -> Size { @end - @at }
+
+// Whether it can take a crate of this size, and has a byte at or beyond this address.
+pub fn Gap.suits(self, size: Size, from: Int) -> Bool { @end > from and @size() >= size }

@@ -1,0 +1,92 @@
+// Gaps in the order of their ends, as an AVL tree. Each node knows the longest gap under it, so a
+// search for room passes over whole branches whose gaps are too short.
+import ./gap { Gap }
+
+pub type GapTree = empty | node(Node)
+
+pub type Node { lower: GapTree, gap: Gap, higher: GapTree, height: Size, longest: Size }
+
+// The size of the longest gap, or 0 if there's none.
+pub fn GapTree.longest(self) -> Size {
+  if self is :node(node) { node.longest } else { 0 }
+}
+
+// The lowest gap that suits this size and address.
+pub fn GapTree.lowest(self, size: Size, from: Int) -> Gap? {
+  :node(node) = self else return none
+  if node.longest < size { return none }
+  if node.gap.end > from and node.lower.lowest(size, from) is some(gap) { return gap }
+  if node.gap.suits(size, from) { node.gap } else { node.higher.lowest(size, from) }
+}
+
+pub fn GapTree.insert(edit self, gap: Gap) {
+  if edit self is :node(node) {
+    if gap.end < node.gap.end { node.lower.insert(gap) } else { node.higher.insert(gap) }
+    node.rebalance()
+  } else {
+    self = :node(Node { lower: :empty, gap, higher: :empty, height: 1, longest: gap.size() })
+  }
+}
+
+pub fn GapTree.remove(edit self, gap: Gap) {
+  :node(node) = edit self else panic("the gap is in the tree")
+  if gap.end < node.gap.end {
+    node.lower.remove(gap)
+  } else if gap.end > node.gap.end {
+    node.higher.remove(gap)
+  } else if node.higher.lowest(1, 0) is some(next) {
+    node.higher.remove(next)
+    node.gap = next
+  } else {
+    self = replace(edit node.lower, :empty)
+    return
+  }
+
+  node.rebalance()
+}
+
+fn GapTree.height(self) -> Size {
+  if self is :node(node) { node.height } else { 0 }
+}
+
+fn Node.lean(self) -> Int { @higher.height() - @lower.height() }
+
+// Brings a node up to date after one of its branches has gained or lost a gap.
+fn Node.rebalance(edit self) {
+  if @lean() > 1 {
+    if edit @higher is :node(child) and child.lean() < 0 { child.lift_lower() }
+    @lift_higher()
+  } else if @lean() < -1 {
+    if edit @lower is :node(child) and child.lean() > 0 { child.lift_higher() }
+    @lift_lower()
+  } else {
+    @measure()
+  }
+}
+
+// The two rotations swap what the nodes hold, so that neither allocates. This one turns
+// (A x (B y C)) into ((A x B) y C), and the other turns it back.
+fn Node.lift_higher(edit self) {
+  :node(child) = edit @higher else panic("the node leans that way")
+  swap(edit @gap, edit child.gap)
+  swap(edit child.lower, edit child.higher)
+  swap(edit @lower, edit child.lower)
+  child.measure()
+  swap(edit @lower, edit @higher)
+  @measure()
+}
+
+fn Node.lift_lower(edit self) {
+  :node(child) = edit @lower else panic("the node leans that way")
+  swap(edit @gap, edit child.gap)
+  swap(edit child.lower, edit child.higher)
+  swap(edit @higher, edit child.higher)
+  child.measure()
+  swap(edit @lower, edit @higher)
+  @measure()
+}
+
+fn Node.measure(edit self) {
+  @height = 1 + max(@lower.height(), @higher.height())
+  @longest = max(@gap.size(), max(@lower.longest(), @higher.longest()))
+}
