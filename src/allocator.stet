@@ -14,7 +14,9 @@ pub fn Allocator.play(self, manifest: Frozen<Manifest>) -> Run uses nothing {
   claim result.game.manifest == manifest and result.game.phase is :finished | :jammed
   claim ManifestGame.place never failed
   claim before ManifestGame.place(game, at) {
-    any gap in game.free.gaps { gap.at == at and @rule_names(gap, game) }
+    any gap: Gap {
+      game.free.has_gap(gap) and gap.at == at and @rule_names(gap, game)
+    }
   }
 
   var game = ManifestGame.new(manifest), addresses = List<Size>()
@@ -37,30 +39,18 @@ pub fn Allocator.play(self, manifest: Frozen<Manifest>) -> Run uses nothing {
 // The gap for the next crate.
 fn Allocator.choose(self, game: ManifestGame) -> Gap {
   require game.phase is :placing(_)
-  claim game.free.gaps.has(result) and @rule_names(result, game)
+  claim game.free.has_gap(result) and @rule_names(result, game)
 
   size = game.crate_size()
-  fitting = game.free.gaps.filter(gap => gap.size() >= size)
-
-  // The gaps are on the floor and in order, so only the last can reach its end.
-  prove every gap in game.free.gaps { gap.end <= game.manifest.floor_size } by {
-    prove game.free.has(gap.end - 1)
+  holes = game.free.holes
+  hole = match self {
+    :first => holes.lowest(size)
+    :best => holes.smallest(size)
+    :worst => holes.largest(size)
+    :next => holes.lowest(size, from: game.previous_end) else holes.lowest(size)
   }
 
-  prove every j in 0..fitting.size {
-    every i in 0..j { fitting[i].end < fitting[j].at }
-  }
-
-  last = fitting.last() else panic("the game isn't jammed")
-  others = if last.end == game.manifest.floor_size { fitting[..fitting.size - 1] } else { fitting }
-  chosen = match self {
-    :first => others.first()
-    :best => others.min_by(gap => gap.size())
-    :worst => others.max_by(gap => gap.size())
-    :next => others.first_where(gap => gap.end > game.previous_end) else others.first()
-  }
-
-  chosen else last
+  hole else game.free.tail else panic("the game isn't jammed")
 }
 
 // The claims are written in these terms.
@@ -68,8 +58,8 @@ fn Allocator.choose(self, game: ManifestGame) -> Gap {
 // Whether this gap fits, and no other that fits comes before it.
 spec fn Allocator.rule_names(self, gap: Gap, game: ManifestGame) -> Bool {
   size = game.manifest.size_of(game.floor.arrivals)
-  gap.size() >= size and every other in game.free.gaps {
-    if other != gap and other.size() >= size {
+  gap.size() >= size and every other: Gap {
+    if game.free.has_gap(other) and other != gap and other.size() >= size {
       other.end == game.floor.bytes.size
         or (gap.end != game.floor.bytes.size and @prefers(gap, other, game.previous_end - 1))
     }

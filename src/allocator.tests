@@ -1,3 +1,4 @@
+import random
 import ./samples
 
 fn run_on(allocator: Allocator, text: Str) -> Run {
@@ -75,12 +76,28 @@ fn plain_choice(allocator: Allocator, owners: [Text], size: Int, last_byte: Int)
   chosen
 }
 
-test "each allocator agrees with a plain model" (seed: u32) {
-  text = samples.drawn(seed)
+fn compare_with_plain(text: Str) {
   for allocator in Allocator.all {
     (run, expected) = (run_on(allocator, text), plain_outcome(allocator, text))
     expect run.addresses.map(at => Int(at)) == expected.addresses
     expect run.game.score() == expected.score and expected.score <= 1000
     expect run.game.queue().first().map(crate => Int(crate.line)) == expected.jammed_at
   }
+}
+
+test "each allocator agrees with a plain model" (seed: u32) {
+  compare_with_plain(samples.drawn(seed))
+}
+
+// The 300 gaps are enough for an index. On the smaller floor, the gap at its end can run out.
+test "each allocator agrees with the plain model on a crowded floor" {
+  var rng = random.new(each(1, 2, 3)), text = "floor {each(1900, 2600)}\n"
+  for i in 0..600 { text.add("in c{i} {1 + (i + rng.below(2)) % 5}\n") }
+  for i in 0..300 { text.add("out c{2 * (7 * i % 300)}\n") }
+  for i in 0..300 {
+    if i % 3 == 0 { text.add("out c{2 * (11 * i % 300) + 1}\n") }
+    text.add("in d{i} {1 + rng.below(6)}\n")
+  }
+
+  compare_with_plain(text)
 }

@@ -1,88 +1,100 @@
-// The gaps on a floor, in order, so that an allocator needn't work them out from the crates.
+// The gaps on a floor, so that an allocator needn't work them out from the crates.
 part proofs/free_list
 
 import ./gap { Gap }
+import ./gap_set { GapSet }
 
-pub type FreeList { pub readonly gaps: List<Gap> }
+pub type FreeList {
+  pub readonly floor_size: Size,
+  pub readonly tail: Gap?,     // the gap at the floor's end, which the allocators take last
+  pub readonly holes: GapSet,  // all the others
+}
+  claim if @tail is some(gap) { gap.end == @floor_size }
+  claim every gap: Gap {
+    if @holes.has(gap) { gap.end < @floor_size }
+  }
+
   // No two gaps touch, or they'd be one.
-  claim every j in 0..@gaps.size {
-    every i in 0..j { @gaps[i].end < @gaps[j].at }
+  claim every gap: Gap {
+    every other: Gap {
+      if @has_gap(gap) and @has_gap(other) {
+        gap == other or gap.end < other.at or other.end < gap.at
+      }
+    }
   }
 
 pub fn FreeList.new(floor_size: Size) -> FreeList {
   require floor_size > 0
+  claim result.floor_size == floor_size
   claim every address: Int { result.has(address) == (0 <= address < floor_size) }
 
-  FreeList { gaps: [Gap { at: 0, end: floor_size }] }
+  FreeList { floor_size, tail: Gap { at: 0, end: floor_size }, holes: GapSet.new() }
 }
 
-// Whether this many bytes are free, from this address on.
-pub fn FreeList.has_room(self, at: Int, size: Size) -> Bool {
+// The lowest gap that suits this size and address.
+pub fn FreeList.lowest(self, size: Size, from: Int = 0) -> Gap? {
+  if @holes.lowest(size, from) is some(gap) { return gap }
+  if @tail is some(gap) and gap.suits(size, from) { gap } else { none }
+}
+
+// Takes this many bytes out of the gap that they're in, or returns false if they aren't all free.
+pub fn FreeList.occupy(edit self, at: Int, size: Size) -> Bool {
   require size > 0
-  claim result == every address in at..at + size { @has(address) }
-
-  index = @gaps.partition_point(gap => gap.end <= at)
-  @gaps.get(index) is some(gap) and gap.at <= at <= gap.end - size
-}
-
-// Takes the bytes `at..end` out of the gap that they're in.
-pub fn FreeList.occupy(edit self, at: Size, end: Size) {
-  proved require at < end and every address in at..end { @has(address) }
-  claim every address: Int {
-    @has(address) == ((old self).has(address) and not (at <= address < end))
+  claim result == every address in at..at + size { (old self).has(address) }
+  claim result or identical(self, old self)
+  claim @floor_size == old @floor_size
+  claim if result {
+    every address: Int {
+      @has(address) == ((old self).has(address) and not (at <= address < at + size))
+    }
   }
 
-  index = @gaps.partition_point(gap => gap.end <= at)
-  gap = remove(edit @gaps, index)
-  if end < gap.end { insert(edit @gaps, index, Gap { at: end, end: gap.end }) }
-  if gap.at < at { insert(edit @gaps, index, Gap { at: gap.at, end: at }) }
+  gap = @lowest(1, from: at) else return false
+  if at < gap.at or at > gap.end - size { return false }
+  if at + size < gap.end { @move_start(gap, at + size) } else { @remove(gap) }
+  if gap.at < at { @insert(Gap { at: gap.at, end: at }) }
+  true
 }
 
 // Frees the bytes `at..end`, and joins them to any gap on either side.
 pub fn FreeList.release(edit self, at: Size, end: Size) {
-  proved require at < end and every address in at..end { not @has(address) }
+  proved require at < end <= @floor_size and every address in at..end { not @has(address) }
+  claim @floor_size == old @floor_size
   claim every address: Int {
     @has(address) == ((old self).has(address) or at <= address < end)
   }
 
-  index = @gaps.partition_point(gap => gap.end < at)
-
-  // No gap overlaps these bytes, so at most one touches them on each side.
-  prove every gap in @gaps { gap.end <= at or end <= gap.at } by {
-    prove @has(max(at, gap.at)) or gap.end <= at
+  var start = at, next = @lowest(1, from: at - 1)
+  if next is some(below) and below.end == at {
+    @remove(below)
+    start = below.at
+    next = @lowest(1, from: end)
   }
 
-  var from = at, to = end
-  if @gaps.get(index)?.end == at { from = remove(edit @gaps, index).at }
-  if @gaps.get(index)?.at == end { to = remove(edit @gaps, index).end }
-  insert(edit @gaps, index, Gap { at: from, end: to })
+  if next is some(above) and above.at == end {
+    @move_start(above, start)
+  } else {
+    @insert(Gap { at: start, end })
+  }
 }
 
-// These two are a list's own methods, with claims about which bytes the gaps cover.
-fn insert(edit gaps: List<Gap>, index: Size, gap: Gap) {
-  require index <= gaps.size
-  claim gaps == (old gaps)[..index] + [gap] + (old gaps)[index..]
-  claim every address: Int {
-    covers(gaps, address) == (covers(old gaps, address) or gap.at <= address < gap.end)
-  }
-
-  gaps.insert(index, gap)
+fn FreeList.insert(edit self, gap: Gap) {
+  if gap.end == @floor_size { @tail = gap } else { @holes.insert(gap) }
 }
 
-fn remove(edit gaps: List<Gap>, index: Size) -> Gap {
-  require index < gaps.size
-  claim gaps == (old gaps)[..index] + (old gaps)[index + 1..] and result == (old gaps)[index]
-  claim every address: Int {
-    covers(old gaps, address) == (covers(gaps, address) or result.at <= address < result.end)
-  }
+fn FreeList.remove(edit self, gap: Gap) {
+  if gap.end == @floor_size { @tail = none } else { @holes.remove(gap) }
+}
 
-  gaps.remove(index)
+fn FreeList.move_start(edit self, gap: Gap, at: Size) {
+  resized = Gap { at, end: gap.end }
+  if gap.end == @floor_size { @tail = resized } else { @holes.resize(gap, resized) }
 }
 
 // The claims are written in these terms.
 
-pub spec fn FreeList.has(self, address: Int) -> Bool { covers(@gaps, address) }
+pub spec fn FreeList.has_gap(self, gap: Gap) -> Bool { @tail == gap or @holes.has(gap) }
 
-spec fn covers(gaps: [Gap], address: Int) -> Bool {
-  any gap in gaps { gap.at <= address < gap.end }
+pub spec fn FreeList.has(self, address: Int) -> Bool {
+  any gap: Gap { @has_gap(gap) and gap.at <= address < gap.end }
 }

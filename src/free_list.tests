@@ -1,9 +1,13 @@
-fn spans(free: FreeList) -> List<(Int, Int)> { free.gaps.map(gap => (Int(gap.at), Int(gap.end))) }
+fn spans(free: FreeList) -> List<(Int, Int)> {
+  :listed(holes) = free.holes else panic("a small floor has few gaps")
+  var gaps = copy holes
+  if free.tail is some(gap) { gaps.push(gap) }
+  gaps.map(gap => (Int(gap.at), Int(gap.end)))
+}
 
 test "a crate splits its gap, and leaving joins the parts again" {
   var free = FreeList.new(10)
-  free.occupy(3, 5)
-  free.occupy(5, 6)
+  expect free.occupy(3, 2) and free.occupy(5, 1)
   expect spans(free) == [(0, 3), (6, 10)]
   free.release(3, 5)
   expect spans(free) == [(0, 5), (6, 10)]
@@ -19,9 +23,10 @@ test "the gaps are the whole runs of free bytes" (steps: List<(Address, Width)>)
   var free = FreeList.new(12), is_free = List.filled(12, true)
   for (at, width) in steps {
     end = min(at + width, 12)
-    expect free.has_room(at, width) == (end == at + width and is_free[at..end].all(it => it))
-    if is_free[at..end].all(it => it) {
-      free.occupy(at, end)
+    has_room = is_free[at..end].all(it => it)
+    expect end == at + width or not free.occupy(at, width)
+    expect free.occupy(at, end - at) == has_room
+    if has_room {
       is_free[at..end].fill(false)
     } else if not is_free[at..end].has(true) {
       free.release(at, end)

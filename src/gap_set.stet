@@ -93,3 +93,12 @@ fn Index.remove(edit self, gap: Gap) {
   @by_end.remove(gap)
   _ = @by_size.remove((gap.size(), gap.end))
 }
+
+// The claims are written in these terms.
+
+pub spec fn GapSet.has(self, gap: Gap) -> Bool {
+  match self {
+    :listed(gaps) => gaps.has(gap)
+    :indexed(index) => index.by_end.has(gap)
+  }
+}

@@ -90,3 +90,9 @@ fn Node.measure(edit self) {
   @height = 1 + max(@lower.height(), @higher.height())
   @longest = max(@gap.size(), max(@lower.longest(), @higher.longest()))
 }
+
+// The claims are written in these terms.
+
+pub spec fn GapTree.has(self, gap: Gap) -> Bool {
+  self is :node(node) and (node.gap == gap or node.lower.has(gap) or node.higher.has(gap))
+}

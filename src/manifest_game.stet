@@ -77,11 +77,10 @@ pub fn ManifestGame.place(edit self, at: Int) fails Refusal uses nothing {
 
   // The floor may have very many rows, so it's only asked for the reason for a refusal.
   length = @crate_size()
-  if not @free.has_room(at, length) { @floor.check_room(at, length) }
+  if not @free.occupy(at, length) { @floor.check_room(at, length) }
 
   @floor.place_in_gap(at, length)
   proof placing_takes_room(@floor, old @floor, at, length, 1)
-  @free.occupy(at, at + length)
   @row_indexes[@floor.arrivals - 1] = @floor.rows.size - 1
   @previous_end = at + length
   @waiting -= 1
@@ -178,13 +177,13 @@ fn phase_of(floor: Floor, free: FreeList, queue: [Arrival]) -> Phase {
 
   next = queue.first() else return :round_over
   proof room_is_in_gaps(floor, free, next.size)
-  gap = free.gaps.first_where(gap => gap.size() >= next.size) else return :jammed
+  gap = free.lowest(next.size) else return :jammed
   :placing(gap.at)
 }
 
 // The free list's gaps are exactly the whole runs of bytes that no crate covers.
 pub proof fn gaps_are_whole_runs(game: ManifestGame, gap: Gap) {
-  claim game.free.gaps.has(gap)
+  claim game.free.has_gap(gap)
     == (game.floor.has_room(gap.at, gap.size())
       and not game.floor.has_room(gap.at - 1, 1)
       and not game.floor.has_room(gap.end, 1))
@@ -201,7 +200,8 @@ pub spec fn ManifestGame.rounds_left(self) -> Int {
 
 // Whether the free list has just the bytes that no crate covers.
 spec fn lists_gaps(free: FreeList, floor: Floor) -> Bool {
-  every address: Int { free.has(address) == floor.has_room(address, 1) }
+  free.floor_size == floor.bytes.size
+    and every address: Int { free.has(address) == floor.has_room(address, 1) }
 }
 
 // Whether each row is one crate, which has arrived.

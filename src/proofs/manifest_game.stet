@@ -4,7 +4,8 @@ part of manifest_game
 pub proof fn room_is_in_gaps(floor: Floor, free: FreeList, size: Int) {
   require lists_gaps(free, floor), size > 0
   claim every at: Int {
-    floor.has_room(at, size) == any gap in free.gaps { gap.at <= at and at + size <= gap.end }
+    floor.has_room(at, size)
+      == any gap: Gap { free.has_gap(gap) and gap.at <= at and at + size <= gap.end }
   } by {
     run_is_in_one_gap(free, at, at + size)
   }
