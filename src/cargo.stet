@@ -61,6 +61,12 @@ pub fn are_intact(bytes: [u8], rows: [Row], part_size: PartSize = 1 << 20) -> Bo
   require rows.all(row => row.end() <= bytes.size)
   claim result == every row in rows { holds_cargo(bytes, row) }
 
+  // A manifest's crates leave one at a time, and for a small one the lists below are much of the
+  // work.
+  if rows is [row] and row.count == 1 and row.stock() <= part_size {
+    return are_stretches_intact(bytes[row.first.at..row.end()], row.first.at, row)
+  }
+
   parts = parts_of(rows, part_size)
   stencils = rows.map(row => Stencil.of(row))
   proof parts_add_up(bytes, rows, parts)
