@@ -42,6 +42,7 @@ fn Allocator.choose(self, game: ManifestGame) -> Gap {
   claim game.free.has_gap(result) and @rule_names(result, game)
 
   size = game.crate_size()
+  proof room_is_in_gaps(game.floor, game.free, size)
   holes = game.free.holes
   hole = match self {
     :first => holes.lowest(size)

@@ -9,6 +9,7 @@ pub type FreeList {
   pub readonly tail: Gap?,     // the gap at the floor's end, which the allocators take last
   pub readonly holes: GapSet,  // all the others
 }
+  claim @holes.is_valid()
   claim if @tail is some(gap) { gap.end == @floor_size }
   claim every gap: Gap {
     if @holes.has(gap) { gap.end < @floor_size }
@@ -17,9 +18,7 @@ pub type FreeList {
   // No two gaps touch, or they'd be one.
   claim every gap: Gap {
     every other: Gap {
-      if @has_gap(gap) and @has_gap(other) {
-        gap == other or gap.end < other.at or other.end < gap.at
-      }
+      if @has_gap(gap) and @has_gap(other) { gap == other or gap.is_apart_from(other) }
     }
   }
 
@@ -33,6 +32,13 @@ pub fn FreeList.new(floor_size: Size) -> FreeList {
 
 // The lowest gap that suits this size and address.
 pub fn FreeList.lowest(self, size: Size, from: Int = 0) -> Gap? {
+  claim if result is some(gap) { @has_gap(gap) and gap.suits(size, from) }
+  claim every other: Gap {
+    if @has_gap(other) and other.suits(size, from) {
+      result is some(gap) and (gap == other or gap.end < other.at)
+    }
+  }
+
   if @holes.lowest(size, from) is some(gap) { return gap }
   if @tail is some(gap) and gap.suits(size, from) { gap } else { none }
 }
@@ -64,6 +70,13 @@ pub fn FreeList.release(edit self, at: Size, end: Size) {
     @has(address) == ((old self).has(address) or at <= address < end)
   }
 
+  // No gap overlaps these bytes, so at most one touches them on each side.
+  prove every gap: Gap {
+    if @has_gap(gap) { gap.end <= at or end <= gap.at }
+  } by {
+    prove @has(max(at, gap.at)) or gap.end <= at
+  }
+
   var start = at, next = @lowest(1, from: at - 1)
   if next is some(below) and below.end == at {
     @remove(below)
@@ -79,14 +92,39 @@ pub fn FreeList.release(edit self, at: Size, end: Size) {
 }
 
 fn FreeList.insert(edit self, gap: Gap) {
+  proved require gap.end <= @floor_size and every other: Gap {
+    if @has_gap(other) { gap.is_apart_from(other) }
+  }
+
+  claim @floor_size == old @floor_size
+  claim every other: Gap {
+    @has_gap(other) == ((old self).has_gap(other) or other == gap)
+  }
+
   if gap.end == @floor_size { @tail = gap } else { @holes.insert(gap) }
 }
 
 fn FreeList.remove(edit self, gap: Gap) {
+  proved require @has_gap(gap)
+  claim @floor_size == old @floor_size
+  claim every other: Gap {
+    @has_gap(other) == ((old self).has_gap(other) and other != gap)
+  }
+
   if gap.end == @floor_size { @tail = none } else { @holes.remove(gap) }
 }
 
 fn FreeList.move_start(edit self, gap: Gap, at: Size) {
+  proved require @has_gap(gap) and at < gap.end
+  proved require every other: Gap {
+    if @has_gap(other) and other.end < gap.end { other.end < at }
+  }
+
+  claim @floor_size == old @floor_size
+  claim every other: Gap {
+    @has_gap(other) == if other.end == gap.end { other.at == at } else { (old self).has_gap(other) }
+  }
+
   resized = Gap { at, end: gap.end }
   if gap.end == @floor_size { @tail = resized } else { @holes.resize(gap, resized) }
 }

@@ -7,3 +7,6 @@ pub fn Gap.size(self) -> Size { @end - @at }
 
 // Whether it can take a crate of this size, and has a byte at or beyond this address.
 pub fn Gap.suits(self, size: Size, from: Int) -> Bool { @end > from and @size() >= size }
+
+// Whether there's at least a byte between the two.
+pub spec fn Gap.is_apart_from(self, other: Gap) -> Bool { @end < other.at or other.end < @at }

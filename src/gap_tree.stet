@@ -1,5 +1,7 @@
 // Gaps in the order of their ends, as an AVL tree. Each node knows the longest gap under it, so a
 // search for room passes over whole branches whose gaps are too short.
+part proofs/gap_tree
+
 import ./gap { Gap }
 
 pub type GapTree = empty | node(Node)
@@ -13,6 +15,15 @@ pub fn GapTree.longest(self) -> Size {
 
 // The lowest gap that suits this size and address.
 pub fn GapTree.lowest(self, size: Size, from: Int) -> Gap? {
+  proved require @is_valid()
+  claim if result is some(gap) { @has(gap) and gap.suits(size, from) }
+  claim every other: Gap {
+    if @has(other) and other.suits(size, from) {
+      result is some(gap) and (gap == other or gap.end < other.end)
+    }
+  }
+
+  proof longest_is_greatest(self)
   :node(node) = self else return none
   if node.longest < size { return none }
   if node.gap.end > from and node.lower.lowest(size, from) is some(gap) { return gap }
@@ -20,6 +31,12 @@ pub fn GapTree.lowest(self, size: Size, from: Int) -> Gap? {
 }
 
 pub fn GapTree.insert(edit self, gap: Gap) {
+  proved require @is_valid() and every other: Gap {
+    if @has(other) { other.end != gap.end }
+  }
+
+  claim @is_valid() and every other: Gap { @has(other) == ((old self).has(other) or other == gap) }
+
   if edit self is :node(node) {
     if gap.end < node.gap.end { node.lower.insert(gap) } else { node.higher.insert(gap) }
     node.rebalance()
@@ -29,6 +46,9 @@ pub fn GapTree.insert(edit self, gap: Gap) {
 }
 
 pub fn GapTree.remove(edit self, gap: Gap) {
+  proved require @is_valid() and @has(gap)
+  claim @is_valid() and every other: Gap { @has(other) == ((old self).has(other) and other != gap) }
+
   :node(node) = edit self else panic("the gap is in the tree")
   if gap.end < node.gap.end {
     node.lower.remove(gap)
@@ -53,6 +73,9 @@ fn Node.lean(self) -> Int { @higher.height() - @lower.height() }
 
 // Brings a node up to date after one of its branches has gained or lost a gap.
 fn Node.rebalance(edit self) {
+  proved require @is_in_order()
+  claim @is_valid() and @has_same_gaps(old self)
+
   if @lean() > 1 {
     if edit @higher is :node(child) and child.lean() < 0 { child.lift_lower() }
     @lift_higher()
@@ -67,6 +90,9 @@ fn Node.rebalance(edit self) {
 // The two rotations swap what the nodes hold, so that neither allocates. This one turns
 // (A x (B y C)) into ((A x B) y C), and the other turns it back.
 fn Node.lift_higher(edit self) {
+  proved require @is_in_order()
+  claim @is_valid() and @has_same_gaps(old self)
+
   :node(child) = edit @higher else panic("the node leans that way")
   swap(edit @gap, edit child.gap)
   swap(edit child.lower, edit child.higher)
@@ -77,6 +103,9 @@ fn Node.lift_higher(edit self) {
 }
 
 fn Node.lift_lower(edit self) {
+  proved require @is_in_order()
+  claim @is_valid() and @has_same_gaps(old self)
+
   :node(child) = edit @lower else panic("the node leans that way")
   swap(edit @gap, edit child.gap)
   swap(edit child.lower, edit child.higher)
@@ -95,4 +124,29 @@ fn Node.measure(edit self) {
 
 pub spec fn GapTree.has(self, gap: Gap) -> Bool {
   self is :node(node) and (node.gap == gap or node.lower.has(gap) or node.higher.has(gap))
+}
+
+// Heights only bear on speed, so this leaves them to the tests.
+pub spec fn GapTree.is_valid(self) -> Bool {
+  if self is :node(node) { node.is_valid() } else { true }
+}
+
+spec fn Node.is_valid(self) -> Bool {
+  @is_in_order() and @longest == max(@gap.size(), max(@lower.longest(), @higher.longest()))
+}
+
+// Whether a node is valid, but for its own measurements.
+spec fn Node.is_in_order(self) -> Bool {
+  @lower.is_valid()
+    and @higher.is_valid()
+    and (every gap: Gap {
+      if @lower.has(gap) { gap.end < @gap.end }
+    })
+    and every gap: Gap {
+      if @higher.has(gap) { gap.end > @gap.end }
+    }
+}
+
+spec fn Node.has_same_gaps(self, other: Node) -> Bool {
+  every gap: Gap { GapTree.node(self).has(gap) == GapTree.node(other).has(gap) }
 }
