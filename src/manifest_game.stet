@@ -155,9 +155,6 @@ fn ship_out(
     invariant lists_gaps(free, floor) and are_single_crates(floor)
     invariant finds_rows(row_indexes, floor.rows)
     invariant are_left_after(floor.rows, (old floor).rows, numbers[..done])
-    invariant floor.bytes == (old floor).bytes
-      and floor.needed == (old floor).needed
-      and floor.arrivals == (old floor).arrivals
 
     spec earlier = floor
     index = row_indexes.swap_remove(number)

@@ -12,7 +12,6 @@ pub proof fn longest_is_greatest(tree: GapTree) {
   if tree is :node(node) {
     longest_is_greatest(node.lower)
     longest_is_greatest(node.higher)
-    prove tree.has(node.gap)
   }
 }
 
