@@ -89,13 +89,13 @@ test "each allocator agrees with a plain model" (seed: u32) {
   compare_with_plain(samples.drawn(seed))
 }
 
-// The 300 gaps are enough for an index. On the smaller floor, the gap at its end can run out.
+// The 600 gaps are enough for an index. On the smaller floor, the gap at its end can run out.
 test "each allocator agrees with the plain model on a crowded floor" {
-  var rng = random.new(each(1, 2, 3)), text = "floor {each(1900, 2600)}\n"
-  for i in 0..600 { text.add("in c{i} {1 + (i + rng.below(2)) % 5}\n") }
-  for i in 0..300 { text.add("out c{2 * (7 * i % 300)}\n") }
-  for i in 0..300 {
-    if i % 3 == 0 { text.add("out c{2 * (11 * i % 300) + 1}\n") }
+  var rng = random.new(each(1, 2, 3)), text = "floor {each(3700, 5000)}\n"
+  for i in 0..1200 { text.add("in c{i} {1 + (i + rng.below(2)) % 5}\n") }
+  for i in 0..600 { text.add("out c{2 * (7 * i % 600)}\n") }
+  for i in 0..600 {
+    if i % 3 == 0 { text.add("out c{2 * (11 * i % 600) + 1}\n") }
     text.add("in d{i} {1 + rng.below(6)}\n")
   }
 

@@ -10,3 +10,9 @@ pub fn Gap.suits(self, size: Size, from: Int) -> Bool { @end > from and @size() 
 
 // Whether there's at least a byte between the two.
 pub spec fn Gap.is_apart_from(self, other: Gap) -> Bool { @end < other.at or other.end < @at }
+
+pub spec fn are_in_order(gaps: [Gap]) -> Bool {
+  every j in 0..gaps.size {
+    every i in 0..j { gaps[i].end < gaps[j].end }
+  }
+}

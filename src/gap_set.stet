@@ -1,12 +1,14 @@
 // Some gaps, and the searches that the allocators make among them. No two may have the same end.
 import sorted { SortedMap }
-import ./gap { Gap }
+import ./gap { Gap, are_in_order }
 import ./gap_tree { GapTree, ends_differ, longest_is_greatest }
 
-// Up to about this many gaps, a plain list is quicker to search and to change than an index.
-const most_listed = 256
+// With a few hundred gaps, a plain list is quicker to search and to change than an index. The two
+// limits are far apart, so that a set seldom changes its form.
+const most_listed = 512
+const fewest_indexed = most_listed / 2
 
-// A list is in the order of its gaps' ends. Once a set has outgrown that, it keeps its index.
+// A list is in the order of its gaps' ends.
 pub type GapSet = listed(List<Gap>) | indexed(Index)
 
 // Each gap is in both. The map's keys are sizes and ends.
@@ -115,7 +117,10 @@ pub fn GapSet.remove(edit self, gap: Gap) {
 
   match edit self {
     :listed(gaps) => _ = gaps.remove(position(gaps, gap))
-    :indexed(index) => index.remove(gap)
+    :indexed(index) => {
+      index.remove(gap)
+      if index.by_size.size < fewest_indexed { self = :listed(index.by_end.gaps()) }
+    }
   }
 }
 
@@ -183,10 +188,4 @@ pub spec fn GapSet.has(self, gap: Gap) -> Bool {
 
 pub spec fn GapSet.is_valid(self) -> Bool {
   if self is :listed(gaps) { are_in_order(gaps) } else { true }
-}
-
-spec fn are_in_order(gaps: [Gap]) -> Bool {
-  every j in 0..gaps.size {
-    every i in 0..j { gaps[i].end < gaps[j].end }
-  }
 }

@@ -1,8 +1,9 @@
 import random
 
-// The model is a list in no order. Each step adds, resizes or removes a gap with one of these ends.
-fn compare_with_model(edit set: GapSet, ends: Size, steps: Size, seed: u32) {
-  var rng = random.new(seed), model = List<Gap>()
+// Takes steps that each add, resize or remove a gap, with one of this many ends. The model is a
+// list in no order.
+fn compare_with_model(edit set: GapSet, edit model: List<Gap>, ends: Size, steps: Size, seed: u32) {
+  var rng = random.new(seed)
   for _ in 0..steps {
     end = 10 * (1 + rng.below(ends))
     drawn = Gap { at: end - 1 - rng.below(9), end }
@@ -24,12 +25,19 @@ fn compare_with_model(edit set: GapSet, ends: Size, steps: Size, seed: u32) {
 }
 
 test "a list and an index both agree with a plain model" (seed: u32) {
-  var set = each(GapSet.new(), GapSet.indexed(Index.of([])))
-  compare_with_model(edit set, ends: 12, steps: 100, seed)
+  // These are beyond the gaps that are drawn, and keep an index from turning back into a list.
+  ballast = List.filled_by(fewest_indexed, i => Gap { at: 200 + 2 * i, end: 201 + 2 * i })
+  is_indexed = each(false, true)
+  var set = if is_indexed { GapSet.indexed(Index.of(ballast)) } else { GapSet.new() }
+  var model: List<Gap> = if is_indexed { ballast } else { [] }
+  compare_with_model(edit set, edit model, ends: 12, steps: 100, seed)
+  expect (set is :indexed(_)) == is_indexed
 }
 
-test "a set that outgrows its list keeps every gap" {
-  var set = GapSet.new()
-  compare_with_model(edit set, ends: 3 * most_listed, steps: 2000, seed: each(1, 2, 3))
+test "a set keeps every gap as it outgrows its list, and as it goes back to one" {
+  var set = GapSet.new(), model = List<Gap>()
+  compare_with_model(edit set, edit model, ends: 3 * most_listed, steps: 2000, seed: each(1, 2, 3))
   expect set is :indexed(_)
+  for gap in model.split_off(fewest_indexed - 1) { set.remove(gap) }
+  expect set == :listed(model.sorted_by(gap => gap.end))
 }

@@ -2,7 +2,7 @@
 // search for room passes over whole branches whose gaps are too short.
 part proofs/gap_tree
 
-import ./gap { Gap }
+import ./gap { Gap, are_in_order }
 
 pub type GapTree = empty | node(Node)
 
@@ -28,6 +28,14 @@ pub fn GapTree.lowest(self, size: Size, from: Int) -> Gap? {
   if node.longest < size { return none }
   if node.gap.end > from and node.lower.lowest(size, from) is some(gap) { return gap }
   if node.gap.suits(size, from) { node.gap } else { node.higher.lowest(size, from) }
+}
+
+pub fn GapTree.gaps(self) -> List<Gap> {
+  proved require @is_valid()
+  claim are_in_order(result) and every gap: Gap { result.has(gap) == @has(gap) }
+
+  :node(node) = self else return []
+  node.lower.gaps() + [node.gap] + node.higher.gaps()
 }
 
 pub fn GapTree.insert(edit self, gap: Gap) {

@@ -23,7 +23,7 @@ test "the tree agrees with a sorted list, and stays in balance" (seed: u32) {
       model.sort_by(other => other.end)
     }
 
-    expect checked_gaps(tree) == model
+    expect checked_gaps(tree) == model and tree.gaps() == model
     (size, from) = (1 + rng.below(10), rng.below(610))
     expect tree.lowest(size, from)
       == model.first_where(gap => gap.end > from and gap.size() >= size)
