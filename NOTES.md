@@ -26,8 +26,8 @@ None.
 - A player who leaves no gap for the next crate is jammed, and scores 0.
 - After the last round, every crate ships out.
 - A line of moves can't run on into the next round. There's no undo, since crates never move.
-- A `paint` that touches a crate is refused whole, and names the lowest crate in the way by its first
-  address: "Refused: that would paint over the crate at 4."
+- A `paint` that touches a crate is refused whole, and names the lowest crate in the way by its
+  first address: "Refused: that would paint over the crate at 4."
 - `paint` checks the floor's ends first, then the addresses' order, and then the crates. A refused
   line changes nothing, not even the rows that `peek` shows.
 - `peek` shows the first row, and enough more to reach the floor needed and the furthest byte that

@@ -110,9 +110,17 @@ game needed.
 | `--stock 16777216 --rounds 10` | 25,149,440 | 15 ms | 65 ms | 92 MB |
 | `--stock 16777216 --rounds 24` | 25,165,823 | 22 ms | 90 ms | 207 MB |
 
-A manifest's crates hold real bytes too, and each line takes time in proportion to the crates on the
-floor. Comparing 200,000 lines takes about 3 s and 20 MB with 2,000 crates of about 100 bytes at
-once, and about a minute with 100,000.
+A manifest's time goes by its lines, and by the total size of all the crates that arrive, since each
+allocator writes and inspects every byte of them. The number of crates on the floor matters little,
+as do the gaps between them, which are kept in a balanced tree once there are many. Nothing is
+printed until the table is ready.
+
+| `auto --manifest` | Lines | Crates at once | Bytes that arrive | Time | Memory |
+|-|-:|-:|-:|-:|-:|
+| small crates that come and go at random | 200,000 | 2,000 | 10 MB | 0.6 s | 18 MB |
+| small crates that leave as they came | 400,000 | 200,000 | 20 MB | 0.2 s | 60 MB |
+| small crates that leave 100,000 gaps | 400,000 | 200,000 | 30 MB | 1.2 s | 113 MB |
+| `in b 1048576` and `out b`, over and over | 200,000 | 1 | 105 GB | 34 s | 18 MB |
 
 ## What's proved
 The proofs are about the game's rules. Reading the command line, a manifest or what you type is only
@@ -182,6 +190,8 @@ wrong. Given the proofs, that would take a fault in the compiler or the machine.
   tested that no score on a manifest is over 1000.
 - An allocator's printed moves, played by hand, earn the score in its row. Random manifests are also
   compared with plain models, both as the allocators play them and with crates put anywhere.
+- A manifest of 400,000 lines, with 200,000 small crates at once, is compared in seconds. That's
+  tried on many shapes of manifest. That the tree of gaps stays in balance is only tested too.
 - The built program gives the untuned one's output on the largest levels, on one core or several, and
   finishes the harbor in seconds. Whole games are also compared with two plain models.
 - Which game the command line asks for, which command a typed line stands for, and that the right
