@@ -4,6 +4,21 @@ import ./samples
 
 fn with_tool(scene: fn()) { scenarios.run(main, autostart: false, scene) }
 
+// The manifest is in m.txt.
+fn with_manifest(text: Str, scene: fn()) {
+  with_tool(() => {
+    write_file("m.txt", text)
+    scene()
+  })
+}
+
+// Checks a whole run exactly. Its input is the transcript's lines that follow a prompt.
+fn expect_run(arguments: Str, transcript: Str = "", exit_code: Int = 0, stderr: Str = "") {
+  typed = transcript.lines().filter_map(line => line.strip_prefix("> "))
+  expect run_command(arguments, input: typed.join("\n"))
+    == CommandResult { exit_code, stdout: transcript, stderr }
+}
+
 test "first fit plays the shed" with scenarios {
   expected = """
     Stock limit 8 bytes, 3 rounds, crates of up to 4 bytes.
@@ -19,8 +34,8 @@ test "first fit plays the shed" with scenarios {
 
     """
   with_tool(() => {
-    expect run_command("auto shed") == CommandResult { stdout: expected }
-    expect run_command("auto --stock 8 --rounds 3") == CommandResult { stdout: expected }
+    expect_run("auto shed", expected)
+    expect_run("auto --stock 8 --rounds 3", expected)
   })
 }
 
@@ -85,6 +100,13 @@ test "the end of the input leaves the game" with scenarios {
   })
 }
 
+test "the end of the input reads as `quit`, and the last line needs no newline" with scenarios {
+  (arguments, ending) = (each("play", "play --manifest m.txt"), each("", "\n", "\nquit\n"))
+  with_manifest(samples.tight_floor, () => {
+    expect run_command(arguments, input: "0{ending}") == run_command(arguments, input: "0\nquit")
+  })
+}
+
 test "on a terminal, each line is answered as it's typed" with scenarios {
   with_tool(() => {
     process = start_command("play", has_terminal: true)
@@ -103,13 +125,6 @@ test "a floor that's played by hand fits on a screen" with scenarios {
   })
 }
 
-fn with_manifest(text: Str, scene: fn()) {
-  with_tool(() => {
-    write_file("m.txt", text)
-    scene()
-  })
-}
-
 test "four allocators are compared on a manifest" with scenarios {
   expected = """
     Floor of 64 bytes, 11 crates, peak stock 25 bytes.
@@ -121,9 +136,7 @@ test "four allocators are compared on a manifest" with scenarios {
          next            26    961
 
     """
-  with_manifest(samples.three_gaps, () => {
-    expect run_command("auto --manifest m.txt") == CommandResult { stdout: expected }
-  })
+  with_manifest(samples.three_gaps, () => expect_run("auto --manifest m.txt", expected))
 }
 
 const tight_table = """
@@ -137,9 +150,7 @@ const tight_table = """
 
 test "an allocator that jams shows the arrival's line" with scenarios {
   expected = "Floor of 11 bytes, 6 crates, peak stock 9 bytes.\n\n{tight_table}"
-  with_manifest(samples.tight_floor, () => {
-    expect run_command("auto --manifest m.txt") == CommandResult { stdout: expected }
-  })
+  with_manifest(samples.tight_floor, () => expect_run("auto --manifest m.txt", expected))
 }
 
 test "an allocator's moves have a line for each round, up to any jam" with scenarios {
@@ -150,9 +161,7 @@ test "an allocator's moves have a line for each round, up to any jam" with scena
     ("floor 3\nin a 1\nin b 1\nout a\nin c 2\nout b\nin d 1", "best", "0 1\n"),
   )
 
-  with_manifest(text, () => {
-    expect run_command("auto --manifest m.txt --moves {name}") == CommandResult { stdout: moves }
-  })
+  with_manifest(text, () => expect_run("auto --manifest m.txt --moves {name}", moves))
 }
 
 test "a faulty manifest is reported before anything is printed" with scenarios {
@@ -167,8 +176,7 @@ test "a faulty manifest is reported before anything is printed" with scenarios {
   )
 
   with_manifest(text, () => {
-    expect run_command("{command} --manifest m.txt", input: "0\n")
-      == CommandResult { exit_code: 2, stderr: "warehouse: {message}\n" }
+    expect_run("{command} --manifest m.txt", exit_code: 2, stderr: "warehouse: {message}\n")
     result = run_command("{command} --manifest missing.txt")
     expect result.exit_code == 1 and result.stdout == "" and result.stderr.contains("missing.txt")
   })
@@ -189,7 +197,7 @@ test "options that don't go together are refused before the manifest is read" wi
 }
 
 test "a manifest is played by hand, and then the allocators' table is shown" with scenarios {
-  expected = """
+  transcript = """
     THE FRAGMENTED WAREHOUSE
     Floor of 11 bytes, 6 crates, peak stock 9 bytes.
     Type an address to put a crate down, or `help` for the rules.
@@ -221,14 +229,14 @@ test "a manifest is played by hand, and then the allocators' table is shown" wit
 
 
     """
-  with_manifest(samples.tight_floor, () => {
-    expect run_command("play --manifest m.txt", input: "0 4 3\n0 4 5 8 9\nfit 2\nscout\n5 8\n5 0\n")
-      == CommandResult { stdout: expected + tight_table }
-  })
+  with_manifest(
+    samples.tight_floor,
+    () => expect_run("play --manifest m.txt", transcript + tight_table),
+  )
 }
 
 test "the allocators' table follows a jam too" with scenarios {
-  expected = """
+  transcript = """
     THE FRAGMENTED WAREHOUSE
     Floor of 11 bytes, 6 crates, peak stock 9 bytes.
     Type an address to put a crate down, or `help` for the rules.
@@ -250,10 +258,10 @@ test "the allocators' table follows a jam too" with scenarios {
 
 
     """
-  with_manifest(samples.tight_floor, () => {
-    expect run_command("play --manifest m.txt", input: "fit all\nfit all\n")
-      == CommandResult { stdout: expected + tight_table }
-  })
+  with_manifest(
+    samples.tight_floor,
+    () => expect_run("play --manifest m.txt", transcript + tight_table),
+  )
 }
 
 test "a manifest that's played by hand has a floor of up to 256 bytes" with scenarios {
@@ -262,12 +270,6 @@ test "a manifest that's played by hand has a floor of up to 256 bytes" with scen
     result = run_command("play --manifest m.txt")
     expect result.exit_code == u8(exit_code) and result.stdout.is_empty() == (exit_code == 2)
   })
-}
-
-// Types the transcript's lines that follow a prompt, and expects all of it back.
-fn expect_transcript(arguments: Str, transcript: Str) {
-  typed = transcript.lines().filter_map(line => line.strip_prefix("> "))
-  expect run_command(arguments, input: typed.join("\n")) == CommandResult { stdout: transcript }
 }
 
 test "crates are put down on paint" with scenarios {
@@ -295,7 +297,7 @@ test "crates are put down on paint" with scenarios {
     You left before the end, so there's no score.
 
     """
-  with_tool(() => expect_transcript("play", transcript))
+  with_tool(() => expect_run("play", transcript))
 }
 
 test "paint stays from round to round" with scenarios {
@@ -356,7 +358,7 @@ test "paint stays from round to round" with scenarios {
     The bound can be met. Try again, and `scout` to see how the adversary decides.
 
     """
-  with_tool(() => expect_transcript("play", transcript))
+  with_tool(() => expect_run("play", transcript))
 }
 
 test "paint that's refused or not understood changes nothing" with scenarios {
@@ -397,7 +399,7 @@ test "paint that's refused or not understood changes nothing" with scenarios {
     You left before the end, so there's no score.
 
     """
-  with_tool(() => expect_transcript("play", transcript))
+  with_tool(() => expect_run("play", transcript))
 }
 
 test "only peek reaches the furthest paint" with scenarios {
@@ -448,7 +450,7 @@ test "only peek reaches the furthest paint" with scenarios {
     You left before the end, so there's no score.
 
     """
-  with_tool(() => expect_transcript("play depot", transcript))
+  with_tool(() => expect_run("play depot", transcript))
 }
 
 test "a manifest's floor is painted between its crates" with scenarios {
@@ -495,7 +497,7 @@ test "a manifest's floor is painted between its crates" with scenarios {
 
     """
   text = "floor 11\nin list 4\nin b 1\nin map 3\nin B 1\nout map\nout list\nin x7 2\nin list 4\n"
-  with_manifest(text, () => expect_transcript("play --manifest m.txt", transcript))
+  with_manifest(text, () => expect_run("play --manifest m.txt", transcript))
 }
 
 test "paint adds nothing to the floor that one crate needed" with scenarios {
@@ -530,26 +532,10 @@ test "paint adds nothing to the floor that one crate needed" with scenarios {
          next             3   1000
 
     """
-  with_manifest(
-    "floor 35\nin only 3\n",
-    () => expect_transcript("play --manifest m.txt", transcript),
-  )
-}
-
-// The lines that `line` gives for each number below `count`.
-fn numbered_lines(count: Size, line: fn(Int) -> Text) -> Text {
-  List.filled_by(count, i => "{line(i)}\n").join("")
-}
-
-fn expect_output(text: Str, arguments: Str, expected: Str) {
-  with_manifest(text, () => expect run_command(arguments) == CommandResult { stdout: expected })
+  with_manifest("floor 35\nin only 3\n", () => expect_run("play --manifest m.txt", transcript))
 }
 
 test "crates leave in the order that they came" with scenarios {
-  text = "floor 268435456\n"
-    + numbered_lines(20, i => "in c{i} 100")
-    + numbered_lines(20, i => "out c{i}")
-    + "in z 1\n"
   expected = """
     Floor of 268,435,456 bytes, 21 crates, peak stock 2,000 bytes.
 
@@ -560,13 +546,7 @@ test "crates leave in the order that they came" with scenarios {
          next         2,000   1000
 
     """
-  expect_output(text, "auto --manifest m.txt", expected)
-}
-
-fn churn() -> Text {
-  "floor 268435456\n"
-    + numbered_lines(50, i => "in c{i} {1 + i % 10}")
-    + numbered_lines(25, i => "out c{19 * i % 50}\nin d{i} {1 + i % 9}")
+  with_manifest(samples.queue(), () => expect_run("auto --manifest m.txt", expected))
 }
 
 test "crates leave from all over the floor, and others take their places" with scenarios {
@@ -580,7 +560,7 @@ test "crates leave from all over the floor, and others take their places" with s
          next           301    913
 
     """
-  expect_output(churn(), "auto --manifest m.txt", expected)
+  with_manifest(samples.churn(), () => expect_run("auto --manifest m.txt", expected))
 }
 
 test "next fit goes round and round a floor that churns" with scenarios {
@@ -590,15 +570,7 @@ test "next fit goes round and round a floor that churns" with scenarios {
   later_rounds =
     "0 100 102 105 131 201 28 275 283 3 4 45 48 65 76 146 248 292 10 11 52 116 180 193 265\n"
   expected = first_round + later_rounds.replace(" ", "\n")
-  expect_output(churn(), "auto --manifest m.txt --moves next", expected)
-}
-
-// The last five crates are each a byte too long for the gaps that the first ten leave.
-fn comb(floor_size: Size) -> Text {
-  "floor {floor_size}\n"
-    + numbered_lines(10, i => "in c{i} 100")
-    + numbered_lines(5, i => "out c{2 * i}")
-    + numbered_lines(5, i => "in d{i} 101")
+  with_manifest(samples.churn(), () => expect_run("auto --manifest m.txt --moves next", expected))
 }
 
 test "a comb of gaps that are just too small jams every allocator" with scenarios {
@@ -612,13 +584,13 @@ test "a comb of gaps that are just too small jams every allocator" with scenario
          next  jammed at line 21      0
 
     """
-  expect_output(comb(1504), "auto --manifest m.txt", expected)
+  with_manifest(samples.comb(1504), () => expect_run("auto --manifest m.txt", expected))
 }
 
 test "best fit fills a comb's gaps once the floor's end is full" with scenarios {
-  text = comb(1505) + "out c3\nin e 100\nin f 60\nin g 40\nin h 300\n"
+  text = samples.comb(1505) + "out c3\nin e 100\nin f 60\nin g 40\nin h 300\n"
   expected = "0 100 200 300 400 500 600 700 800 900\n1000 1101 1202 1303 1404\n0 600 660 200\n"
-  expect_output(text, "auto --manifest m.txt --moves best", expected)
+  with_manifest(text, () => expect_run("auto --manifest m.txt --moves best", expected))
 }
 
 test "paint that touches crates is refused for the lowest, by its first address" with scenarios {
@@ -644,10 +616,8 @@ test "paint that touches crates is refused for the lowest, by its first address"
     You left before the end, so there's no score.
 
     """
-  with_manifest("floor 12\nin hi 3\nin lo 3\nin z 1\n", () => {
-    expect run_command(
-      "play --manifest m.txt",
-      input: "8 2\npaint 0 11 dd\npaint 4 9 dd\npaint 5 8 dd\npaint 10 dd\n",
-    ) == CommandResult { stdout: transcript }
-  })
+  with_manifest(
+    "floor 12\nin hi 3\nin lo 3\nin z 1\n",
+    () => expect_run("play --manifest m.txt", transcript),
+  )
 }

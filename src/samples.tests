@@ -1,4 +1,4 @@
-// Manifests that several modules' tests use.
+// Sample manifests for the tests.
 import random
 
 // Only best fit gets through this one.
@@ -26,6 +26,29 @@ pub const three_gaps = "floor 64\nin a 7\nin b 1\nin c 8\nin d 1\nin e 2\nin f 1
 pub const four_rounds = "floor 16\nin a 2\nin b 1\nin c 2\nin d 4\nin e 1\nout a\nout d\nin f 3\n"
   + "out c\nout f\nin g 2\nin h 4\nout h\nin a 1\n"
 
+// Twenty crates leave in the order that they came.
+pub fn queue() -> Text {
+  "floor 268435456\n"
+    + numbered_lines(20, i => "in c{i} 100")
+    + numbered_lines(20, i => "out c{i}")
+    + "in z 1\n"
+}
+
+// Half of the crates leave, from all over the floor, and a new one follows each.
+pub fn churn() -> Text {
+  "floor 268435456\n"
+    + numbered_lines(50, i => "in c{i} {1 + i % 10}")
+    + numbered_lines(25, i => "out c{19 * i % 50}\nin d{i} {1 + i % 9}")
+}
+
+// The last five crates are each a byte too long for the gaps that the first ten leave.
+pub fn comb(floor_size: Size) -> Text {
+  "floor {floor_size}\n"
+    + numbered_lines(10, i => "in c{i} 100")
+    + numbered_lines(5, i => "out c{2 * i}")
+    + numbered_lines(5, i => "in d{i} 101")
+}
+
 // A manifest with no faults, whose few sizes and small floor make ties and jams likely.
 pub fn drawn(seed: u32) -> Text {
   var rng = random.new(seed)
@@ -44,4 +67,9 @@ pub fn drawn(seed: u32) -> Text {
   }
 
   text
+}
+
+// The lines that `line` gives for each number below `count`.
+fn numbered_lines(count: Size, line: fn(Int) -> Text) -> Text {
+  List.filled_by(count, i => "{line(i)}\n").join("")
 }
