@@ -18,6 +18,16 @@ pub const tight_floor = """
 
   """
 
+// The allocators' table for `tight_floor`.
+pub const tight_table = """
+  allocator       floor needed  score
+      first  jammed at line 11      0
+       best                  9   1000
+      worst  jammed at line 11      0
+       next  jammed at line 11      0
+
+  """
+
 // Each allocator needs a different floor for this one.
 pub const three_gaps = "floor 64\nin a 7\nin b 1\nin c 8\nin d 1\nin e 2\nin f 1\n"
   + "out a\nout c\nout e\nin g 2\nin h 8\nin i 1\nin j 6\nin k 5\n"
