@@ -22,6 +22,24 @@ test "first fit plays the shed" with scenarios {
   })
 }
 
+test "first fit plays a level of your own" with scenarios {
+  expected = """
+    Stock limit 48 bytes, 4 rounds, crates of up to 8 bytes.
+
+    round  crate size  arrived  shipped out  floor needed
+        1           1       48           24            48
+        2           2       12           18            72
+        3           4        6           12            96
+        4           8        3           15           120
+
+    All 69 crates left with their bytes intact.
+    Floor needed: 120 bytes. Robson's bound: 113 bytes.
+    Score: 941 of 1000
+
+    """
+  with_tool(() => expect_run("auto --stock 48 --rounds 4", expected))
+}
+
 test "first fit needs the stock limit, and half of it again for each doubling" with scenarios {
   rounds = each(1..=6)
   stock = each(1, 2, 3) << rounds

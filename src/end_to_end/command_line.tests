@@ -13,6 +13,14 @@ test "a game that can't be set up is refused" with scenarios {
   })
 }
 
+test "a stock limit has to suit the named level's rounds" with scenarios {
+  with_tool(() => {
+    result = run_command("play depot --stock 24")
+    expect result.exit_code == 2 and result.stdout == ""
+    expect result.stderr.contains("multiple of 16")
+  })
+}
+
 test "options that don't go together are refused before the manifest is read" with scenarios {
   arguments = each(
     "{each("auto", "play")} {each("shed", "--stock 8", "--rounds 3")} --manifest missing.txt",

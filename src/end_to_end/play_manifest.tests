@@ -70,3 +70,46 @@ test "the allocators' table follows a jam too" with scenarios {
     () => expect_run("play --manifest m.txt", transcript + samples.tight_table),
   )
 }
+
+test "help gives a manifest's rules, and refused addresses say why" with scenarios {
+  transcript = """
+    THE FRAGMENTED WAREHOUSE
+    Floor of 6 bytes, 3 crates, peak stock 6 bytes.
+    Type an address to put a crate down, or `help` for the rules.
+
+    Round 1 of 2: a (1), b (4) to place. Stock 0. Floor 0, peak 6.
+       0 |  0   1   2   3   4   5 |
+    > ?
+    Crates arrive and leave as the manifest says, and never move once they're
+    down. Each run of arrivals is a round. Use as little floor as you can,
+    counting from byte 0. Your score is 1000 times the peak stock, divided by the
+    floor that you needed, or 0 if a crate fits nowhere. Not every manifest allows
+    1000, so try to beat the four allocators, whose scores follow yours.
+
+      4        put the next crate down with its first byte at address 4
+      4 6 9    put several down (if one is refused, they all are)
+      fit      put the next crate in the lowest gap; also `fit 5` and `fit all`
+      scout    see which crates ship out after this round
+      peek     see the floor's real bytes, in hex
+      paint    set free bytes to a hex value: `paint 4 dd`, or `paint 4 9 dd`
+      look     draw the floor again
+      help     show this
+      quit     leave the game
+    > 2 0
+    Refused: no gap would be left for a crate of 4 bytes at 0.
+    > 0 3
+    Refused: a crate of 4 bytes at 3 would be off the floor, which is bytes 0 to 5.
+    > 0 0
+    Refused: a crate of 4 bytes at 0 would overlap the one at 0.
+    > 0 2
+    Round 1 is over. Shipped out: a.
+
+    Round 2 of 2: c (2) to place. Stock 4. Floor 6, peak 6.
+       0 |  0   1 [b=============]|
+    > q
+    You left before the end, so there's no score.
+
+    """
+  text = "floor 6\nin a 1\nin b 4\nout a\nin c 2\n"
+  with_manifest(text, () => expect_run("play --manifest m.txt", transcript))
+}
