@@ -1,28 +1,24 @@
 import random
-import ./samples
-
-fn run_on(allocator: Allocator, text: Str) -> Run {
-  allocator.play(Frozen.of(manifest.parse(text)))
-}
+import ./samples { parsed }
 
 test "each allocator has its own choice of three gaps" {
-  runs = Allocator.all.map(allocator => run_on(allocator, samples.three_gaps))
+  runs = Allocator.all.map(allocator => allocator.play(parsed(samples.three_gaps)))
   expect runs.map(run => run.addresses[6]) == [0, 17, 8, 0]
   expect runs.map(run => run.game.score() else -1) == [806, 1000, 892, 961]
 }
 
 test "a tie goes to the lowest gap" {
   text = "floor 9\nin a 2\nin b 1\nin c 2\nin d 1\nout c\nout a\nin e 1"
-  expect run_on(each(Allocator.all), text).addresses.last() == 0
+  expect each(Allocator.all).play(parsed(text)).addresses.last() == 0
 }
 
 test "the gap at the floor's end is the last resort, whether it's small or large" {
   text = "floor {each(5, 50)}\nin a 3\nin b 1\nout a\nin c 1"
-  expect run_on(each(Allocator.all), text).addresses.last() == 0
+  expect each(Allocator.all).play(parsed(text)).addresses.last() == 0
 }
 
 test "next fit goes back to the start of a gap that runs past its previous crate" {
-  expect run_on(:next, samples.four_rounds).addresses == [0, 2, 3, 5, 9, 5, 3, 5, 0]
+  expect Allocator.next.play(parsed(samples.four_rounds)).addresses == [0, 2, 3, 5, 9, 5, 3, 5, 0]
 }
 
 // The plain model follows the manifest a line at a time, and writes a name on each byte.
@@ -78,7 +74,7 @@ fn plain_choice(allocator: Allocator, owners: [Text], size: Int, last_byte: Int)
 
 fn compare_with_plain(text: Str) {
   for allocator in Allocator.all {
-    (run, expected) = (run_on(allocator, text), plain_outcome(allocator, text))
+    (run, expected) = (allocator.play(parsed(text)), plain_outcome(allocator, text))
     expect run.addresses.map(at => Int(at)) == expected.addresses
     expect run.game.score() == expected.score and expected.score <= 1000
     expect run.game.queue().first().map(crate => Int(crate.line)) == expected.jammed_at

@@ -1,10 +1,8 @@
 import ./cargo { cargo_byte }
-import ./samples
-
-fn game_on(text: Str) -> ManifestGame { ManifestGame.new(Frozen.of(manifest.parse(text))) }
+import ./samples { parsed }
 
 fn after_first_round() -> ManifestGame {
-  var game = game_on(samples.tight_floor)
+  var game = ManifestGame.new(parsed(samples.tight_floor))
   for at in [0, 4, 5, 8] { game.place(at) }
   game.end_round()
   game
@@ -42,7 +40,7 @@ test "a crate that fits nowhere jams the game" {
 }
 
 test "a round's first crate can jam the game" {
-  var game = game_on("floor 3\nin a 1\nin b 1\nout a\nin c 2")
+  var game = ManifestGame.new(parsed("floor 3\nin a 1\nin b 1\nout a\nin c 2"))
   for at in [0, 1] { game.place(at) }
   game.end_round()
   expect game.phase is :jammed

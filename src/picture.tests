@@ -1,4 +1,5 @@
 import ./cargo { cargo_byte }
+import ./samples { parsed }
 
 fn sample_floor() -> Floor {
   var floor = Floor.new(36)
@@ -48,7 +49,7 @@ test "in color, the addresses beyond the bound are red" {
 }
 
 test "on a manifest, each crate begins with its name's first two characters" {
-  workload = Frozen.of(manifest.parse("floor 20\nin a 1\nin bolt 1\nin C 2\nin wraps 3"))
+  workload = parsed("floor 20\nin a 1\nin bolt 1\nin C 2\nin wraps 3")
   var floor = Floor.new(20)
   for (at, size) in [(1, 1), (0, 1), (3, 2), (15, 3)] { floor.place(at, size) }
   expect draw(floor, :labeled_plan(workload), :plain).lines() == [

@@ -1,5 +1,8 @@
 // Sample manifests for the tests.
 import random
+import ./manifest { Manifest }
+
+pub fn parsed(text: Str) -> Frozen<Manifest> { Frozen.of(manifest.parse(text)) }
 
 // Only best fit gets through this one.
 pub const tight_floor = """

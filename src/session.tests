@@ -2,17 +2,32 @@ import random
 import ./allocator { Allocator }
 import ./cargo { cargo_byte }
 import ./level { Level, Preset }
-import ./manifest
 import ./manifest_game { ManifestGame }
-import ./samples
+import ./samples { parsed }
 
 fn on_level(level: Level) -> Session { Session.new(:adversary(Game.new(level)), :plain) }
 
-fn after(preset: Preset, lines: [Str]) -> (Session, Text) {
-  var session = on_level(preset.level), reply = session.welcome()
-  for line in lines { reply = session.respond(line) }
-  (session, reply)
+fn on_preset(preset: Preset) -> Session { on_level(preset.level) }
+
+fn on_manifest(text: Str) -> Session {
+  Session.new(:manifest(ManifestGame.new(parsed(text))), :plain)
 }
+
+// A session, and its answer to the latest line.
+data Turn { session: Session, reply: Text }
+
+fn Session.after(self, lines: [Str]) -> Turn {
+  var session = copy self, reply = @welcome()
+  for line in lines { reply = session.respond(line) }
+  Turn { session, reply }
+}
+
+// A line of evenly spaced addresses.
+fn run_of(count: Size, first: Int, step: Int) -> Text {
+  List.filled_by(count, i => "{first + i * step}").join(" ")
+}
+
+type Address = Int where -1 <= it <= 64
 
 test "a refused line says why, and changes nothing" {
   (line, reason) = each(
@@ -29,13 +44,13 @@ test "a refused line says why, and changes nothing" {
     ("paint 4 23 dd", "that would paint over the crate at 5"),
   )
 
-  (session, reply) = after(:shed, ["fit all", line])
+  Turn { session, reply } = on_preset(:shed).after(["fit all", line])
   expect reply == "Refused: {reason}.\n"
-  expect session == after(:shed, ["fit all"]).0
+  expect session == on_preset(:shed).after(["fit all"]).session
 }
 
 test "the end of a round shows the shipment, and then the new floor" {
-  expect after(:shed, ["0 1 2 3 4 5", "fit 2"]).1.lines() == [
+  expect on_preset(:shed).after(["0 1 2 3 4 5", "fit 2"]).reply.lines() == [
     "First fit chose 6 7.",
     "Round 1 is over. The adversary picks 1, 3, 5... (*), keeps 4 and ships 4.",
     "   0 |(--)[=*](--)[=*](--)[=*](--)[=*]  .   *   .   *   .   *   .   * |",
@@ -47,8 +62,8 @@ test "the end of a round shows the shipment, and then the new floor" {
 }
 
 test "scouting shows both of the adversary's choices, and changes nothing" {
-  (session, reply) = after(:shed, ["0 1 2", "scout"])
-  expect session == after(:shed, ["0 1 2"]).0
+  Turn { session, reply } = on_preset(:shed).after(["0 1 2", "scout"])
+  expect session == on_preset(:shed).after(["0 1 2"]).session
   expect reply.lines() == [
     "Each crate that's kept wastes 2 bytes, less its own size.",
     "  Picking 0, 2, 4... wastes 2 bytes.",
@@ -59,22 +74,26 @@ test "scouting shows both of the adversary's choices, and changes nothing" {
 }
 
 test "there's nothing to scout in the last round" {
-  expect after(:shed, ["fit all", "fit all", "scout"]).1.starts_with("This is the last round")
+  expect on_preset(:shed)
+    .after(["fit all", "fit all", "scout"]).reply
+    .starts_with("This is the last round")
 }
 
 test "peeking shows the floor's bytes" {
-  expect after(:shed, ["peek"]).1.lines()[1] == "   0 |{" 00 ".repeat(16)}|"
+  expect on_preset(:shed).after(["peek"]).reply.lines()[1] == "   0 |{" 00 ".repeat(16)}|"
 }
 
 test "paint is answered as peek would be, and outlasts a refused line of moves" {
-  reply = after(:shed, ["paint 17 18 dD"]).1
+  reply = on_preset(:shed).after(["paint 17 18 dD"]).reply
   expect reply.lines()[2] == "  16 | 00  dd  dd  00  00  00  00  00 |"
-  expect after(:shed, ["paint 17 18 dD", "17 18 18", "peek"]).1 == reply
+  expect on_preset(:shed).after(["paint 17 18 dD", "17 18 18", "peek"]).reply == reply
 }
 
 test "a finished game ends with praise or a hint" {
-  expect after(:shed, ["fit 7", "8", "9", "9"]).1.contains("Perfect.")
-  expect after(:shed, ["fit all", "fit all", "fit all"]).1.contains("The bound can be met.")
+  expect on_preset(:shed).after(["fit 7", "8", "9", "9"]).reply.contains("Perfect.")
+  expect on_preset(:shed)
+    .after(["fit all", "fit all", "fit all"]).reply
+    .contains("The bound can be met.")
 }
 
 // Spoiler: one byte that's given up in the first round breaks the adversary's tie.
@@ -92,15 +111,11 @@ test "every game that fits on a screen can be won with a perfect score" {
 
 test "a jam ends the game" {
   first_round = "7 15 23 31 39 47 55 63 0 2 4 6 8 10 12 14"
-  (session, reply) = after(:depot, [first_round, "0 4 8 12", "0 8"])
+  Turn { session, reply } = on_preset(:depot).after([first_round, "0 4 8 12", "0 8"])
   expect session.is_over()
   expect reply.ends_with(
     "Jammed! No gap on the floor can take a crate of 8 bytes.\nScore: 0 of 1000\n"
   )
-}
-
-fn run_of(count: Size, first: Int, step: Int) -> Text {
-  List.filled_by(count, i => "{first + i * step}").join(" ")
 }
 
 test "a floor can jam partway through a line" {
@@ -115,11 +130,9 @@ test "a floor can jam partway through a line" {
   expect session.game.score() == 0
 }
 
-type Address = Int where -1 <= it <= 64
-
 // The floor here has a crate on each odd byte up to 15, and four of 2 bytes are waiting.
 test "a line is accepted exactly when each of its crates has room" (addresses: List<Address>) {
-  var game = after(:depot, ["fit all"]).0.game
+  var game = on_preset(:depot).after(["fit all"]).session.game
   (before, wanted) = (game, addresses.first_items(5))
   covered = wanted.flat_map(at => [Int(at), at + 1].list())
   is_free = covered.all(address => 16 <= address < 64 and covered.count(it => it == address) == 1)
@@ -141,7 +154,7 @@ type Line =
   | other(Text)
 
 test "whatever is typed, the player gets an answer" (lines: List<Line>) {
-  var session = after(:depot, []).0
+  var session = on_preset(:depot)
   for line in lines {
     if session.is_over() { break }
     typed = match line {
@@ -156,13 +169,6 @@ test "whatever is typed, the player gets an answer" (lines: List<Line>) {
   }
 }
 
-fn on_manifest(text: Str, lines: [Str] = []) -> (Session, Text) {
-  game = ManifestGame.new(Frozen.of(manifest.parse(text)))
-  var session = Session.new(:manifest(game), :plain), reply = session.welcome()
-  for line in lines { reply = session.respond(line) }
-  (session, reply)
-}
-
 test "on a manifest, a refused line gives its crate's own size, and changes nothing" {
   (line, reason) = each(
     ("0 3", "a crate of 1 byte at 3 would overlap the one at 0"),
@@ -171,48 +177,52 @@ test "on a manifest, a refused line gives its crate's own size, and changes noth
     ("fit 5", "this round has only 4 crates left"),
   )
 
-  (session, reply) = on_manifest(samples.tight_floor, [line])
+  Turn { session, reply } = on_manifest(samples.tight_floor).after([line])
   expect reply == "Refused: {reason}.\n"
-  expect session == on_manifest(samples.tight_floor).0
+  expect session == on_manifest(samples.tight_floor)
 }
 
 test "on a manifest, paint that touches any byte of a crate is refused, and changes nothing" {
-  (session, reply) = on_manifest(samples.tight_floor, ["2", "paint {each("0 2", "4", "5 10")} dd"])
+  Turn { session, reply } =
+    on_manifest(samples.tight_floor).after(["2", "paint {each("0 2", "4", "5 10")} dd"])
   expect reply == "Refused: that would paint over the crate at 2.\n"
-  expect session == on_manifest(samples.tight_floor, ["2"]).0
+  expect session == on_manifest(samples.tight_floor).after(["2"]).session
 }
 
 test "on a manifest, the last round has nothing to scout, whatever leaves after it" {
-  expect on_manifest(samples.tight_floor, ["fit all", "scout"]).1
+  expect on_manifest(samples.tight_floor).after(["fit all", "scout"]).reply
     == "This is the last round, so everything will ship out.\n"
 }
 
 test "on a manifest, peeking shows each crate's cargo, and what was left behind" {
   (stale, kept) = (cargo_byte(0, 0).hex(2), cargo_byte(1, 0).hex(2))
-  reply = on_manifest("floor 3\nin a 1\nin b 1\nout a\nin c 1", ["0 1", "peek"]).1
+  reply = on_manifest("floor 3\nin a 1\nin b 1\nout a\nin c 1").after(["0 1", "peek"]).reply
   expect reply.lines()[1] == "   0 | {stale} [{kept}] 00 |"
 }
 
 test "each kind of game has its own help" {
-  help = on_manifest(samples.tight_floor, ["help"]).1
+  help = on_manifest(samples.tight_floor).after(["help"]).reply
   expect help.contains("peak stock") and not help.contains("adversary")
   expect help.lines().all(line => line.size <= 80)
-  expect after(:shed, ["help"]).1.contains("adversary")
+  expect on_preset(:shed).after(["help"]).reply.contains("adversary")
 }
 
 test "both kinds of game list paint in their help" {
-  for help in [after(:shed, ["help"]).1, on_manifest(samples.tight_floor, ["help"]).1] {
+  for help in [
+    on_preset(:shed).after(["help"]).reply,
+    on_manifest(samples.tight_floor).after(["help"]).reply,
+  ] {
     expect help.contains("\n  paint ")
   }
 }
 
 test "quitting a manifest shows no score and no table" {
-  expect on_manifest(samples.tight_floor, ["0", "quit"]).1
+  expect on_manifest(samples.tight_floor).after(["0", "quit"]).reply
     == "You left before the end, so there's no score.\n"
 }
 
 test "a manifest's ending promises nothing" {
-  expect on_manifest("floor 4\nin a 1", ["2"]).1.lines()[3..8] == [
+  expect on_manifest("floor 4\nin a 1").after(["2"]).reply.lines()[3..8] == [
     "The crate left with its bytes intact.",
     "Floor needed: 3 bytes. Peak stock: 1 byte.",
     "Score: 333 of 1000",
@@ -224,8 +234,8 @@ test "a manifest's ending promises nothing" {
 test "an allocator's moves, played by hand, earn the score in its row" (seed: u32) {
   text = samples.drawn(seed)
   for allocator in Allocator.all {
-    moves = report.moves(Frozen.of(manifest.parse(text)), allocator)
-    reply = on_manifest(text, moves.lines()).1
+    moves = report.moves(parsed(text), allocator)
+    reply = on_manifest(text).after(moves.lines()).reply
     row = reply.lines().last_items(4)[Int(allocator)].words().list()
     expect row[0] == allocator.name and reply.contains("Score: {row[row.size - 1]} of 1000\n")
   }
@@ -234,7 +244,7 @@ test "an allocator's moves, played by hand, earn the score in its row" (seed: u3
 // The model follows the manifest's lines, and notes each crate where the player puts it.
 test "wherever they're put, a manifest's crates stay intact until they're due out" (seed: u32) {
   text = samples.drawn(seed)
-  var session = on_manifest(text).0, rng = random.new(seed), arrivals = 0
+  var session = on_manifest(text), rng = random.new(seed), arrivals = 0
   var model = Map<Text, (Int, Int, Int)>()  // each crate's number, address and size
   for line in text.lines() {
     match line.words().list() {
@@ -272,11 +282,7 @@ test "wherever they're put, a manifest's crates stay intact until they're due ou
 
 // Two players make the same moves, and one of them paints before each.
 test "paint stays until it's covered, and makes no difference to a game" (seed: u32) {
-  var unpainted = if seed % 2 == 0 {
-    after(:depot, []).0
-  } else {
-    on_manifest(samples.drawn(seed)).0
-  }
+  var unpainted = if seed % 2 == 0 { on_preset(:depot) } else { on_manifest(samples.drawn(seed)) }
 
   var session = copy unpainted, rng = random.new(seed), paint = Map<Int, u8>(), furthest = 0
   floor_size = session.game.floor().bytes.size
