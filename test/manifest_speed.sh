@@ -1,14 +1,14 @@
 #!/bin/sh
-# Runs the built program, $PROGRAM, on the most crowded manifests that it's meant for, in many
-# shapes. Each takes a second or two, unless some line's work goes by the crates or the gaps.
+# A manifest with 200,000 crates at once takes seconds, whatever order they leave in. Each of these
+# takes a second or two, unless some line's work goes by the crates or the gaps.
 set -eu
+. "$(dirname "$0")/helpers.sh"
 
 # 200,000 crates arrive. Then half of them leave in the given order, either from one solid block or
 # from every other place, which leaves 100,000 gaps. New crates come between the departures or after
 # them all, and some are too large for any of those gaps.
 write_manifest() {
-  awk -v order="$1" -v spacing="$2" -v newcomers="$3" '
-    function below(n) { seed = seed * 16807 % 2147483647; return seed % n }
+  awk -v order="$1" -v spacing="$2" -v newcomers="$3" "$awk_random"'
     function leaver(k) {
       if (order == "oldest") return k
       if (order == "newest") return 99999 - k
@@ -16,7 +16,6 @@ write_manifest() {
       return 7919 * k % 100000
     }
     BEGIN {
-      seed = 1
       print "floor 268435456"
       for (i = 0; i < 200000; i++) print "in c" i, 50 + below(101)
       for (k = 0; k < 100000; k++) {

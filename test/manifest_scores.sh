@@ -1,6 +1,7 @@
 #!/bin/sh
-# Runs the built program, $PROGRAM, on manifests with very many crates on the floor at once.
+# `auto --manifest` gives the known tables for some very large manifests, each in seconds.
 set -eu
+. "$(dirname "$0")/helpers.sh"
 
 # Each run takes a second or two. One that looks at every crate or gap for each line takes minutes.
 run() {
@@ -37,3 +38,19 @@ manifest comb '
   for (i = 0; i < 100000; i += 2) print "out c" i
   for (i = 0; i < 50000; i++) print "in d" i, 101'
 expect_rows 15,050,000 667 15,050,000 667 15,050,000 667 15,050,000 667
+
+# This one is long but not crowded: 200,000 lines, with 2,000 crates of about 100 bytes at once.
+write_turnover 268435456 200000 2000 50 101
+timeout 30 "$PROGRAM" auto --manifest m.txt > out
+expect_text 'Floor of 268,435,456 bytes, 100,999 crates'
+
+# A separate, plain program worked out these rows.
+expect_text 'first       225,716    901'
+expect_text ' best       213,932    951'
+expect_text 'worst       290,409    700'
+expect_text ' next       235,872    862'
+
+# One crate can fill the largest floor.
+printf 'floor 268435456\nin all 268435456\n' > m.txt
+timeout 30 "$PROGRAM" auto --manifest m.txt > out
+expect_text 'next   268,435,456   1000'
