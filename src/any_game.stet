@@ -1,9 +1,9 @@
 // Either kind of game, as a player's moves see it.
 import ./floor { Floor, PaintRefusal, Refusal }
-import ./game { Game, Phase }
+import ./adversary_game { AdversaryGame, Phase }
 import ./manifest_game { ManifestGame }
 
-pub type AnyGame = adversary(Game) | manifest(ManifestGame)
+pub type AnyGame = adversary(AdversaryGame) | manifest(ManifestGame)
 
 pub fn AnyGame.floor(self) -> read Floor {
   match self {

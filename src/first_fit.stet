@@ -2,7 +2,7 @@
 import ./any_game { AnyGame }
 import ./crate { Crate }
 import ./floor { Floor, is_clear, placing_adds_crates, room_is_between_crates }
-import ./game { Game }
+import ./adversary_game { AdversaryGame }
 
 // Puts the waiting crate in the lowest gap that it fits, and returns that address.
 pub fn place(edit game: AnyGame) -> Size uses nothing {
@@ -17,10 +17,10 @@ pub fn place(edit game: AnyGame) -> Size uses nothing {
 
 // Places crates until the round is over or the floor is jammed. The lowest gap stays the lowest
 // until it's full, so it's filled in one move.
-pub fn play_round(edit game: Game) uses nothing {
+pub fn play_round(edit game: AdversaryGame) uses nothing {
   spec before = (old game).floor.crate_list()
   spec size = (old game).crate_size()
-  claim game.phase is not :placing(_) and Game.place never failed
+  claim game.phase is not :placing(_) and AdversaryGame.place never failed
   claim before.is_prefix_of(game.floor.crate_list())
   claim game.floor.crate_list().size + game.waiting == before.size + (old game).waiting
   claim took_lowest_gaps(game.floor.crate_list(), before.size, size)
@@ -43,7 +43,7 @@ pub fn play_round(edit game: Game) uses nothing {
     invariant took_lowest_gaps(game.floor.crate_list(), before.size, size)
     invariant game.floor.needed + game.waiting * size <= fresh_end
     invariant (old game).phase is :finished or game.phase is not :finished
-    invariant Game.place never failed
+    invariant AdversaryGame.place never failed
 
     spec earlier = game.floor
     prove gap <= earlier.needed by { fresh_floor_has_room(earlier, size) }

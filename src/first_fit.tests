@@ -2,7 +2,7 @@ import random
 import ./level { Level, Preset }
 import ./plain
 
-fn expect_same(game: Game, model: plain.Game) {
+fn expect_same(game: AdversaryGame, model: plain.Game) {
   expect game.floor.crates() == model.floor.crates
   expect game.floor.bytes == model.floor.bytes
   expect game.floor.stock == model.floor.stock() and game.floor.needed == model.floor.needed
@@ -13,7 +13,7 @@ fn expect_same(game: Game, model: plain.Game) {
 // Plays both versions of a game. Each round begins with up to `strays` crates in random places,
 // which leaves first fit with gaps of all lengths to fill.
 fn compare_games(level: Level, strays: Size, seed: u32) {
-  var game = Game.new(level), model = plain.Game.new(level), rng = random.new(seed)
+  var game = AdversaryGame.new(level), model = plain.Game.new(level), rng = random.new(seed)
   while game.score() is none {
     for _ in 0..min(strays, game.waiting) {
       at = model.floor.find_gap(game.crate_size(), rng.below(level.floor_size())) else continue

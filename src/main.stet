@@ -6,7 +6,7 @@ import system
 import terminal
 import ./allocator { Allocator }
 import ./any_game { AnyGame }
-import ./game { Game }
+import ./adversary_game { AdversaryGame }
 import ./level { Level, Preset, Rounds, StockLimit }
 import ./manifest { Manifest }
 import ./manifest_game { ManifestGame }
@@ -72,7 +72,7 @@ fn Choice.to_hand_game(self) -> AnyGame {
 
   level = @to_level(:shed)
   check_fits_on_screen(level.floor_size())
-  :adversary(Game.new(level))
+  :adversary(AdversaryGame.new(level))
 }
 
 fn play(choice: Choice) {

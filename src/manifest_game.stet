@@ -3,7 +3,7 @@ part proofs/manifest_game
 
 import ./floor { Floor, PaintRefusal, Refusal, placing_takes_room }
 import ./free_list { FreeList, run_is_in_one_gap }
-import ./game { Phase, describes }
+import ./adversary_game { Phase, describes }
 import ./gap { Gap }
 import ./level { perfect_score }
 import ./manifest { Arrival, Manifest }

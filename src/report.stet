@@ -4,7 +4,7 @@ import ./adversary { Positions }
 import ./allocator { Allocator }
 import ./any_game { AnyGame }
 import ./first_fit
-import ./game { Game }
+import ./adversary_game { AdversaryGame }
 import ./level { Level, perfect_score }
 import ./manifest { Manifest }
 import ./manifest_game { ManifestGame }
@@ -47,10 +47,10 @@ pub fn first_fit_game(level: Level) -> Text uses nothing {
   claim terminates
 
   // First fit is never jammed, and makes all of the moves.
-  claim before Game.end_round(game) { game.phase is :round_over }
-  claim before Game.place(game, at, _) { game.floor.is_lowest_gap(at, game.crate_size()) }
+  claim before AdversaryGame.end_round(game) { game.phase is :round_over }
+  claim before AdversaryGame.place(game, at, _) { game.floor.is_lowest_gap(at, game.crate_size()) }
 
-  var game = Game.new(level)
+  var game = AdversaryGame.new(level)
   var rows: List<List<Text>> = [["round", "crate size", "arrived", "shipped out", "floor needed"]]
   while game.score() is none {
     // Each round begins with a stock limit's worth of fresh floor.

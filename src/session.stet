@@ -2,7 +2,7 @@
 import ./any_game { AnyGame }
 import ./first_fit
 import ./floor { placing_adds_crates, placing_takes_room }
-import ./game { Game }
+import ./adversary_game { AdversaryGame }
 import ./level { perfect_score }
 import ./picture { Palette, View }
 import ./report { bytes }
@@ -114,7 +114,9 @@ fn Session.paint(edit self, first: Int, last: Int, byte: u8) -> Text {
 
 // Makes any shipments that are due, and shows where that leaves the player.
 fn Session.move_on(edit self) -> Text {
-  claim @game.phase() is not :round_over and AnyGame.place never called and Game.place never called
+  claim @game.phase() is not :round_over
+    and AnyGame.place never called
+    and AdversaryGame.place never called
   claim if old @game.phase() is not :round_over { identical(self, old self) }
   claim @game.floor().arrivals == old @game.floor().arrivals
   claim @game.has_same_rules(old @game) and @game.round() >= old @game.round()
@@ -192,7 +194,7 @@ fn Session.scout(self) -> Text {
 }
 
 // Shows how the adversary decides, which is what a player needs to know to beat first fit.
-fn Session.scout_adversary(self, game: Game) -> Text {
+fn Session.scout_adversary(self, game: AdversaryGame) -> Text {
   (unshifted, shifted) = game.positions.halves()
   var text = "Each crate that's kept wastes {bytes(shifted.spacing)}, less its own size.\n"
   for half in [unshifted, shifted] {

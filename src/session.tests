@@ -5,7 +5,7 @@ import ./level { Level, Preset }
 import ./manifest_game { ManifestGame }
 import ./samples { parsed }
 
-fn on_level(level: Level) -> Session { Session.new(:adversary(Game.new(level)), :plain) }
+fn on_level(level: Level) -> Session { Session.new(:adversary(AdversaryGame.new(level)), :plain) }
 
 fn on_preset(preset: Preset) -> Session { on_level(preset.level) }
 

@@ -4,8 +4,8 @@ import ./level { Preset }
 // Generated calls try the game's tested claims through `play`, and a huge floor makes them slow.
 type SmallLevel = Level where it.stock_limit <= 64
 
-fn play(level: SmallLevel, moves: [Int]) -> Game {
-  var game = Game.new(level)
+fn play(level: SmallLevel, moves: [Int]) -> AdversaryGame {
+  var game = AdversaryGame.new(level)
   for at in moves {
     game.place(at)
     while game.phase is :round_over { game.end_round() }
@@ -38,7 +38,7 @@ test "a player who leaves no gap is jammed" {
 
 // The least floor that any way of playing on needs, if that's at most `most`. A round's crates are
 // alike, so it's enough to try placing them from left to right.
-fn least_floor(game: Game, from: Int, most: Int) -> Int? {
+fn least_floor(game: AdversaryGame, from: Int, most: Int) -> Int? {
   match game.phase {
     :finished => game.floor.needed
     :jammed => none
@@ -63,7 +63,7 @@ fn least_floor(game: Game, from: Int, most: Int) -> Int? {
 test "in small games, the best of all plays needs exactly the bound" {
   (stock_limit, rounds) = each((2, 1), (4, 2), (8, 2), (8, 3))
   level = Level { stock_limit, rounds }
-  expect least_floor(Game.new(level), 0, level.bound()) == level.bound()
+  expect least_floor(AdversaryGame.new(level), 0, level.bound()) == level.bound()
 }
 
 // A slow, plain game, written from the rules. It calls none of the real code.
@@ -128,7 +128,7 @@ test "a whole game, with illegal moves in it, agrees with the model and replays 
 ) {
   stock_limit = multiple << rounds
   level = Level { stock_limit, rounds }
-  var game = Game.new(level), rng = random.new(seed), moves = List<Int>()
+  var game = AdversaryGame.new(level), rng = random.new(seed), moves = List<Int>()
   var model = Model { stock_limit, rounds_left: rounds, floor_size: stock_limit * rounds }
   while model.rounds_left > 0 {
     gaps = model.gaps()

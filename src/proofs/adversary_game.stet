@@ -1,6 +1,6 @@
 // Why nobody can beat Robson's bound. Each crate on the floor has one of the adversary's positions
 // to itself, and each round leaves enough of them to reach half a stock limit further.
-part of game
+part of adversary_game
 
 // The better half of the positions wastes at least the average of the two.
 proof fn chosen_half_wastes_enough(chosen: Positions, last: Positions, crates: [Crate]) {

@@ -1,5 +1,6 @@
-// One game, from its first crate to its score. It's a plain value, which only moves can change.
-part proofs/game
+// One game against the adversary, from its first crate to its score. It's a plain value, which only
+// moves can change.
+part proofs/adversary_game
 
 import ./adversary { Positions }
 import ./crate { Crate }
@@ -16,7 +17,7 @@ pub type Phase =
   | jammed                     // A crate is waiting, and it fits nowhere.
   | finished
 
-pub type Game {
+pub type AdversaryGame {
   pub readonly level: Level,
   pub readonly floor: Floor,
   pub readonly round: Size,           // The first is 1.
@@ -49,22 +50,22 @@ pub type Game {
     or 2 * (@floor.crate_list().size + @waiting) * @positions.spacing
       >= @level.stock_limit * (@round + 1)
 
-pub fn Game.new(level: Level) -> Game uses nothing {
+pub fn AdversaryGame.new(level: Level) -> AdversaryGame uses nothing {
   claim result.level == level and result.round == 1 and result.waiting == level.stock_limit
   claim result.floor.rows.is_empty() and result.floor.needed == 0 and result.floor.arrivals == 0
 
   floor = Floor.new(level.floor_size())
   waiting = adversary.crates_to_send(level.stock_limit, floor.stock, 1)
   phase = phase_of(floor, waiting, 1, 0)
-  Game { level, floor, round: 1, positions: adversary.every_address, waiting, phase }
+  AdversaryGame { level, floor, round: 1, positions: adversary.every_address, waiting, phase }
 }
 
-pub fn Game.crate_size(self) -> Size { @positions.spacing }
+pub fn AdversaryGame.crate_size(self) -> Size { @positions.spacing }
 
-pub fn Game.is_last_round(self) -> Bool { @round == @level.rounds }
+pub fn AdversaryGame.is_last_round(self) -> Bool { @round == @level.rounds }
 
 // Puts the next waiting crate down, or the next `count` of them end to end.
-pub fn Game.place(edit self, at: Int, count: Size = 1) fails Refusal uses nothing {
+pub fn AdversaryGame.place(edit self, at: Int, count: Size = 1) fails Refusal uses nothing {
   require @phase is :placing(_), 0 < count <= @waiting
   claim succeeds == (old @floor).has_room(at, count * old @crate_size())
   claim if fails { identical(self, old self) }
@@ -88,19 +89,20 @@ pub fn Game.place(edit self, at: Int, count: Size = 1) fails Refusal uses nothin
   @phase = phase_of(@floor, @waiting, @positions.spacing, lowest_gap)
 }
 
-pub fn Game.paint(edit self, first: Int, last: Int, byte: u8) fails PaintRefusal uses nothing {
+pub fn AdversaryGame.paint(edit self, first: Int, last: Int, byte: u8) fails PaintRefusal
+    uses nothing {
   @floor.paint(first, last, byte)
 }
 
 // The positions that the adversary would choose if the round ended now.
-pub fn Game.next_positions(self) -> Positions {
+pub fn AdversaryGame.next_positions(self) -> Positions {
   claim result.is_chosen_after(@positions, @floor.crate_list())
 
   adversary.next_positions(@positions, @floor.rows)
 }
 
 // Takes the adversary's turn. After the last round, every crate ships out.
-pub fn Game.end_round(edit self) uses nothing {
+pub fn AdversaryGame.end_round(edit self) uses nothing {
   require @phase is :round_over
   claim @level == old @level
   claim @floor.bytes == old @floor.bytes and @floor.needed == old @floor.needed
@@ -155,7 +157,7 @@ pub fn Game.end_round(edit self) uses nothing {
 }
 
 // A game that hasn't ended has no score yet.
-pub fn Game.score(self) -> Int? uses nothing {
+pub fn AdversaryGame.score(self) -> Int? uses nothing {
   claim (result is none) == (@phase is :placing(_) | :round_over)
   claim if result is some(score) { 0 <= score <= 1000 }
   claim if @phase is :jammed { result == 0 }
@@ -180,7 +182,7 @@ fn phase_of(floor: Floor, waiting: Size, size: Size, search_from: Size) -> Phase
 }
 
 // This counts the round that's being played.
-pub spec fn Game.rounds_left(self) -> Int {
+pub spec fn AdversaryGame.rounds_left(self) -> Int {
   if @phase is :finished { 0 } else { @level.rounds - @round + 1 }
 }
 
