@@ -9,13 +9,8 @@ import ./floor {
   stock_is_the_crates,
 }
 import ./level { Level }
+import ./phase { Phase, describes }
 import ./row { divides }
-
-pub type Phase =
-  | placing(lowest_gap: Size)  // A crate is waiting, and this is the first place where it fits.
-  | round_over                 // The round's crates are all down, and it's the adversary's turn.
-  | jammed                     // A crate is waiting, and it fits nowhere.
-  | finished
 
 pub type AdversaryGame {
   pub readonly level: Level,
@@ -188,12 +183,4 @@ pub spec fn AdversaryGame.rounds_left(self) -> Int {
 
 spec fn are_pinned(crates: [Crate], positions: Positions) -> Bool {
   every crate in crates { positions.pins(crate) and crate.size() <= positions.spacing }
-}
-
-pub spec fn describes(phase: Phase, floor: Floor, waiting: Int, size: Int) -> Bool {
-  match phase {
-    :placing(gap) => waiting > 0 and floor.is_lowest_gap(gap, size)
-    :jammed => waiting > 0 and every at in 0..floor.bytes.size { not floor.has_room(at, size) }
-    :round_over | :finished => waiting == 0
-  }
 }

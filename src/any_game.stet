@@ -1,7 +1,8 @@
 // Either kind of game, as a player's moves see it.
+import ./adversary_game { AdversaryGame }
 import ./floor { Floor, PaintRefusal, Refusal }
-import ./adversary_game { AdversaryGame, Phase }
 import ./manifest_game { ManifestGame }
+import ./phase { Phase }
 
 pub type AnyGame = adversary(AdversaryGame) | manifest(ManifestGame)
 

@@ -1,8 +1,8 @@
 // The built-in player.
+import ./adversary_game { AdversaryGame }
 import ./any_game { AnyGame }
 import ./crate { Crate }
 import ./floor { Floor, is_clear, placing_adds_crates, room_is_between_crates }
-import ./adversary_game { AdversaryGame }
 
 // Puts the waiting crate in the lowest gap that it fits, and returns that address.
 pub fn place(edit game: AnyGame) -> Size uses nothing {

@@ -1,4 +1,5 @@
 // How large a game is, and what counts as a good result in it.
+import ./scoring { perfect_score, score_against }
 
 // The largest game has about 25 million crates.
 pub type StockLimit = Int where 2 <= it <= 1 << 24
@@ -13,8 +14,6 @@ pub table Preset | level: Level {
   hangar         | Level { stock_limit: 32, rounds: 5 }
   harbor         | Level { stock_limit: 1 << 18, rounds: 18 }
 }
-
-pub const perfect_score = 1000
 
 pub fn Level.of(stock_limit: StockLimit, rounds: Rounds) -> Level? {
   if stock_limit % (1 << rounds) == 0 { Level { stock_limit, rounds } } else { none }
@@ -33,12 +32,12 @@ pub fn Level.bound(self) -> Size {
   @stock_limit + doublings * (@stock_limit / 2) - @largest_crate() + 1
 }
 
-// The score for a finished game. It's rounded down, so only meeting the bound is perfect.
+// The score for a finished game.
 pub fn Level.score(self, floor_needed: Size) -> Int {
   require floor_needed > 0
   claim result * floor_needed <= perfect_score * @bound() < (result + 1) * floor_needed
 
-  perfect_score * @bound() / floor_needed
+  score_against(@bound(), floor_needed)
 }
 
 expect Preset.all.map(preset => preset.level.bound()) == [13, 33, 81, 2_359_297]

@@ -4,9 +4,9 @@ import io
 import printf
 import system
 import terminal
+import ./adversary_game { AdversaryGame }
 import ./allocator { Allocator }
 import ./any_game { AnyGame }
-import ./adversary_game { AdversaryGame }
 import ./level { Level, Preset, Rounds, StockLimit }
 import ./manifest { Manifest }
 import ./manifest_game { ManifestGame }

@@ -3,11 +3,11 @@ part proofs/manifest_game
 
 import ./floor { Floor, PaintRefusal, Refusal, placing_takes_room }
 import ./free_list { FreeList, run_is_in_one_gap }
-import ./adversary_game { Phase, describes }
 import ./gap { Gap }
-import ./level { perfect_score }
 import ./manifest { Arrival, Manifest }
+import ./phase { Phase, describes }
 import ./row { Row }
+import ./scoring { score_against }
 
 // Each crate is a row by itself, and has the same number on the floor as in the manifest.
 pub type ManifestGame {
@@ -131,7 +131,7 @@ pub fn ManifestGame.score(self) -> Int? uses nothing {
   }
 
   match @phase {
-    :finished => perfect_score * @manifest.peak / @floor.needed
+    :finished => score_against(@manifest.peak, @floor.needed)
     :jammed => 0
     :placing(_) | :round_over => none
   }

@@ -1,13 +1,14 @@
 // Results in words and numbers.
 import unicode
 import ./adversary { Positions }
+import ./adversary_game { AdversaryGame }
 import ./allocator { Allocator }
 import ./any_game { AnyGame }
 import ./first_fit
-import ./adversary_game { AdversaryGame }
-import ./level { Level, perfect_score }
+import ./level { Level }
 import ./manifest { Manifest }
 import ./manifest_game { ManifestGame }
+import ./scoring { perfect_score }
 
 pub fn bytes(count: Int) -> Text { count.with_noun("byte", "bytes") }
 

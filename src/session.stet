@@ -1,12 +1,12 @@
 // A game that's played by hand. It takes lines and returns text, and leaves the terminal to main.
+import ./adversary_game { AdversaryGame }
 import ./any_game { AnyGame }
 import ./first_fit
 import ./floor { placing_adds_crates, placing_takes_room }
-import ./adversary_game { AdversaryGame }
-import ./level { perfect_score }
 import ./picture { Palette, View }
 import ./report { bytes }
 import ./request
+import ./scoring { perfect_score }
 
 pub type Session { game: AnyGame, palette: Palette, has_quit: Bool = false }
 
