@@ -1,8 +1,21 @@
-// The built-in player.
+// First fit, for the `fit` command and for `auto` against the adversary. The four allocators that
+// `auto` compares on a manifest are in allocator.stet.
 import ./adversary_game { AdversaryGame }
 import ./any_game { AnyGame }
 import ./crate { Crate }
 import ./floor { Floor, is_clear, placing_adds_crates, room_is_between_crates }
+import ./level { Level }
+
+// A game that first fit has played against the adversary, and what happened in each round.
+pub data Playthrough { game: AdversaryGame, rounds: List<RoundTally> }
+
+pub data RoundTally {
+  round: Size,
+  crate_size: Size,
+  arrived: Size,
+  shipped: Size,
+  floor_needed: Size,
+}
 
 // Puts the waiting crate in the lowest gap that it fits, and returns that address.
 pub fn place(edit game: AnyGame) -> Size uses nothing {
@@ -15,9 +28,35 @@ pub fn place(edit game: AnyGame) -> Size uses nothing {
   gap
 }
 
+pub fn play(level: Level) -> Playthrough uses nothing {
+  claim terminates
+  claim result.game.level == level and result.game.phase is :finished
+
+  // First fit is never jammed, and makes all of the moves.
+  claim before AdversaryGame.end_round(game) { game.phase is :round_over }
+  claim before AdversaryGame.place(game, at, _) { game.floor.is_lowest_gap(at, game.crate_size()) }
+
+  var game = AdversaryGame.new(level), rounds = List<RoundTally>()
+  while game.score() is none {
+    // Each round begins with a stock limit's worth of fresh floor.
+    invariant game.phase is :finished or game.floor.needed <= level.stock_limit * (game.round - 1)
+    decreases game.rounds_left()
+
+    (round, crate_size, arrived) = (game.round, game.crate_size(), game.waiting)
+    play_round(edit game)
+    crates_before = game.floor.crate_count()
+    game.end_round()
+    shipped = crates_before - game.floor.crate_count()
+    rounds.push(RoundTally { round, crate_size, arrived, shipped, floor_needed: game.floor.needed })
+  }
+
+  proof fresh_floor_has_room(game.floor, game.crate_size())
+  Playthrough { game, rounds }
+}
+
 // Places crates until the round is over or the floor is jammed. The lowest gap stays the lowest
 // until it's full, so it's filled in one move.
-pub fn play_round(edit game: AdversaryGame) uses nothing {
+fn play_round(edit game: AdversaryGame) uses nothing {
   spec before = (old game).floor.crate_list()
   spec size = (old game).crate_size()
   claim game.phase is not :placing(_) and AdversaryGame.place never failed

@@ -7,6 +7,7 @@ import terminal
 import ./adversary_game { AdversaryGame }
 import ./allocator { Allocator }
 import ./any_game { AnyGame }
+import ./first_fit
 import ./level { Level, Preset, Rounds, StockLimit }
 import ./manifest { Manifest }
 import ./manifest_game { ManifestGame }
@@ -97,7 +98,7 @@ fn auto(choice: Choice, moves: Allocator?) -> Text {
     (some(workload), none) =>
       "{report.manifest_heading(workload.value)}\n{report.comparison(workload)}"
     (none, some(_)) => fail cli.invalid("warehouse", "--moves needs --manifest")
-    (none, none) => report.first_fit_game(choice.to_level(:harbor))
+    (none, none) => report.first_fit_game(first_fit.play(choice.to_level(:harbor)))
   }
 }
 

@@ -1,10 +1,9 @@
 // Results in words and numbers.
 import unicode
 import ./adversary { Positions }
-import ./adversary_game { AdversaryGame }
 import ./allocator { Allocator }
 import ./any_game { AnyGame }
-import ./first_fit
+import ./first_fit { Playthrough }
 import ./level { Level }
 import ./manifest { Manifest }
 import ./manifest_game { ManifestGame }
@@ -43,30 +42,18 @@ fn all_intact(crates: Size) -> Text {
   "All {crates.with_commas()} crates left with their bytes intact.\n"
 }
 
-// Has first fit play a whole game, and reports on each round.
-pub fn first_fit_game(level: Level) -> Text uses nothing {
+// Reports on each round of a game that first fit has played.
+pub fn first_fit_game(take played: Playthrough) -> Text uses nothing {
   claim terminates
 
-  // First fit is never jammed, and makes all of the moves.
-  claim before AdversaryGame.end_round(game) { game.phase is :round_over }
-  claim before AdversaryGame.place(game, at, _) { game.floor.is_lowest_gap(at, game.crate_size()) }
-
-  var game = AdversaryGame.new(level)
+  Playthrough { game, rounds } = take played
   var rows: List<List<Text>> = [["round", "crate size", "arrived", "shipped out", "floor needed"]]
-  while game.score() is none {
-    // Each round begins with a stock limit's worth of fresh floor.
-    invariant game.phase is :finished or game.floor.needed <= level.stock_limit * (game.round - 1)
-    decreases game.rounds_left()
-
-    var row = [game.round, game.crate_size(), game.waiting].map(n => n.with_commas())
-    first_fit.play_round(edit game)
-    crates_before = game.floor.crate_count()
-    game.end_round()
-    row.push((crates_before - game.floor.crate_count()).with_commas())
-    row.push(game.floor.needed.with_commas())
-    rows.push(row)
+  for tally in rounds {
+    numbers = [tally.round, tally.crate_size, tally.arrived, tally.shipped, tally.floor_needed]
+    rows.push(numbers.map(n => n.with_commas()))
   }
 
+  level = game.level
   columns = unicode.format_table(rows, [unicode.Align.right; 5])
   "{heading(level)}\n{columns}\n{outcome(:adversary(game))}"
 }
