@@ -5,8 +5,8 @@ part proofs/adversary_game
 import ./adversary { Positions }
 import ./crate { Crate }
 import ./floor {
-  Floor, PaintRefusal, Refusal, crates_hold_their_cargo, no_crates_overlap, placing_adds_crates,
-  stock_is_the_crates,
+  Floor, PaintRefusal, PlaceRefusal, crates_hold_their_cargo, no_crates_overlap,
+  placing_adds_crates, stock_is_the_crates,
 }
 import ./level { Level }
 import ./phase { Phase, describes }
@@ -60,7 +60,7 @@ pub fn AdversaryGame.crate_size(self) -> Size { @positions.spacing }
 pub fn AdversaryGame.is_last_round(self) -> Bool { @round == @level.rounds }
 
 // Puts the next waiting crate down, or the next `count` of them end to end.
-pub fn AdversaryGame.place(edit self, at: Int, count: Size = 1) fails Refusal uses nothing {
+pub fn AdversaryGame.place(edit self, at: Int, count: Size = 1) fails PlaceRefusal uses nothing {
   require @phase is :placing(_), 0 < count <= @waiting
   claim succeeds == (old @floor).has_room(at, count * old @crate_size())
   claim if fails { identical(self, old self) }

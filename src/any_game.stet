@@ -1,6 +1,6 @@
 // Either kind of game, as a player's moves see it.
 import ./adversary_game { AdversaryGame }
-import ./floor { Floor, PaintRefusal, Refusal }
+import ./floor { Floor, PaintRefusal, PlaceRefusal }
 import ./manifest_game { ManifestGame }
 import ./phase { Phase }
 
@@ -59,7 +59,7 @@ pub fn AnyGame.score(self) -> Int? {
   }
 }
 
-pub fn AnyGame.place(edit self, at: Int) fails Refusal {
+pub fn AnyGame.place(edit self, at: Int) fails PlaceRefusal {
   require @phase() is :placing(_)
 
   spec size = (old self).waiting_size(0)

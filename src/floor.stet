@@ -24,7 +24,7 @@ pub type Floor {
     (old self).crate_list().is_prefix_of(@crate_list())
   }
 
-pub type Refusal = off_the_floor | overlaps(Crate)
+pub type PlaceRefusal = off_the_floor | overlaps(Crate)
 pub type PaintRefusal = off_the_floor | backwards | covered_by(Crate)
 
 pub fn Floor.new(size: Size) -> Floor {
@@ -43,7 +43,7 @@ pub fn Floor.new(size: Size) -> Floor {
 
 // Puts the next crate down, or the next `count` of them end to end, and writes their cargo into
 // the floor.
-pub fn Floor.place(edit self, at: Int, size: Size, count: Size = 1) fails Refusal {
+pub fn Floor.place(edit self, at: Int, size: Size, count: Size = 1) fails PlaceRefusal {
   require size > 0, count > 0
   claim succeeds == (old self).has_room(at, count * size)
   claim if fails { identical(self, old self) }
@@ -54,12 +54,12 @@ pub fn Floor.place(edit self, at: Int, size: Size, count: Size = 1) fails Refusa
 }
 
 // Says why these bytes can't take a crate, if they can't. It looks at every row.
-pub fn Floor.check_room(self, at: Int, length: Size) fails Refusal {
+pub fn Floor.check_room(self, at: Int, length: Size) fails PlaceRefusal {
   require length > 0
   claim succeeds == @has_room(at, length)
 
-  if at < 0 or at > @bytes.size - length { fail Refusal.off_the_floor }
-  if @next_crate(at) is some(other) and other.at < at + length { fail Refusal.overlaps(other) }
+  if at < 0 or at > @bytes.size - length { fail PlaceRefusal.off_the_floor }
+  if @next_crate(at) is some(other) and other.at < at + length { fail PlaceRefusal.overlaps(other) }
 }
 
 // This is `place`, for a caller that knows that there's room.

@@ -94,7 +94,7 @@ fn play(choice: Choice) {
 
 fn auto(choice: Choice, moves: Allocator?) -> Text {
   match (choice.read_manifest(), moves) {
-    (some(workload), some(allocator)) => report.moves(workload, allocator)
+    (some(workload), some(allocator)) => report.moves_to_type(workload, allocator)
     (some(workload), none) =>
       "{report.manifest_heading(workload.value)}\n{report.comparison(workload)}"
     (none, some(_)) => fail cli.invalid("warehouse", "--moves needs --manifest")

@@ -1,7 +1,7 @@
 // One game on a manifest, whether a person or an allocator makes the moves.
 part proofs/manifest_game
 
-import ./floor { Floor, PaintRefusal, Refusal, placing_takes_room }
+import ./floor { Floor, PaintRefusal, PlaceRefusal, placing_takes_room }
 import ./free_list { FreeList, run_is_in_one_gap }
 import ./gap { Gap }
 import ./manifest { Arrival, Manifest }
@@ -65,7 +65,7 @@ pub fn ManifestGame.leaving(self) -> [Size] { @manifest.rounds[@round - 1].leavi
 pub fn ManifestGame.is_last_round(self) -> Bool { @round == @manifest.rounds.size }
 
 // Puts the next waiting crate down.
-pub fn ManifestGame.place(edit self, at: Int) fails Refusal uses nothing {
+pub fn ManifestGame.place(edit self, at: Int) fails PlaceRefusal uses nothing {
   require @phase is :placing(_)
 
   spec size = (old @manifest).size_of(old @floor.arrivals)

@@ -4,9 +4,11 @@ import ./adversary { Positions }
 import ./allocator { Allocator }
 import ./any_game { AnyGame }
 import ./first_fit { Playthrough }
+import ./floor { PaintRefusal }
 import ./level { Level }
 import ./manifest { Manifest }
 import ./manifest_game { ManifestGame }
+import ./moves { LineRefusal }
 import ./scoring { perfect_score }
 
 pub fn bytes(count: Int) -> Text { count.with_noun("byte", "bytes") }
@@ -19,6 +21,35 @@ pub fn heading(level: Level) -> Text {
   "Stock limit {bytes(level.stock_limit)}, {level.rounds.with_noun("round", "rounds")}, "
     + "crates of up to {bytes(level.largest_crate())}.\n"
 }
+
+pub fn fitted(addresses: [Size]) -> Text {
+  "First fit chose {addresses.map(at => "{at}").join(" ")}.\n"
+}
+
+pub fn why_not_placed(game: AnyGame, reason: LineRefusal) -> Text {
+  refused_because(match reason {
+    :too_many => "this round has only {game.waiting().with_noun("crate", "crates")} left"
+    :no_gap_left(at, size) => "no gap would be left for {crate_at(at, size)}"
+    :misplaced(at, size, :off_the_floor) =>
+      "{crate_at(at, size)} would be off the floor, which is {floor_range(game)}"
+    :misplaced(at, size, :overlaps(other)) =>
+      "{crate_at(at, size)} would overlap the one at {other.at}"
+  })
+}
+
+pub fn why_not_painted(game: AnyGame, reason: PaintRefusal) -> Text {
+  refused_because(match reason {
+    :off_the_floor => "the floor is {floor_range(game)}"
+    :backwards => "the first address is above the last"
+    :covered_by(crate) => "that would paint over the crate at {crate.at}"
+  })
+}
+
+fn refused_because(problem: Str) -> Text { "Refused: {problem}.\n" }
+
+fn crate_at(at: Int, size: Size) -> Text { "a crate of {bytes(size)} at {at}" }
+
+fn floor_range(game: AnyGame) -> Text { "bytes 0 to {game.floor().bytes.size - 1}" }
 
 // How a game that has ended turned out.
 pub fn outcome(game: AnyGame) -> Text {
@@ -89,7 +120,7 @@ pub fn comparison(manifest: Frozen<Manifest>) -> Text uses nothing {
 }
 
 // An allocator's addresses, as a player would type them: a line for each round, up to any jam.
-pub fn moves(manifest: Frozen<Manifest>, allocator: Allocator) -> Text uses nothing {
+pub fn moves_to_type(manifest: Frozen<Manifest>, allocator: Allocator) -> Text uses nothing {
   claim terminates
 
   addresses = allocator.play(manifest).addresses

@@ -1,17 +1,13 @@
 // A game that's played by hand. It takes lines and returns text, and leaves the terminal to main.
 import ./adversary_game { AdversaryGame }
 import ./any_game { AnyGame }
-import ./first_fit
-import ./floor { placing_adds_crates, placing_takes_room }
+import ./moves { has_placed, is_legal }
 import ./picture { Palette, View }
 import ./report { bytes }
 import ./request
 import ./scoring { perfect_score }
 
 pub type Session { game: AnyGame, palette: Palette, has_quit: Bool = false }
-
-// The message says why a line was refused.
-type Refused { message: Text }
 
 pub fn Session.new(take game: AnyGame, palette: Palette) -> Session { Session { game, palette } }
 
@@ -64,7 +60,10 @@ fn Session.put(edit self, addresses: [Int]) -> Text {
   claim before Session.move_on(session) { has_placed(session.game, old @game, addresses) }
   claim if is_legal(old @game, addresses) { Session.move_on called }
 
-  place_all(edit @game, addresses) catch refused { return refusal(refused) }
+  moves.place_all(edit @game, addresses) catch reason {
+    return report.why_not_placed(@game, reason)
+  }
+
   @move_on()
 }
 
@@ -80,15 +79,11 @@ fn Session.fit(edit self, count: Int) -> Text {
     session.game.floor().keeps_free_bytes((old @game).floor())
   }
 
-  check_waiting(@game, count) catch refused { return refusal(refused) }
-  var addresses = List<Text>()
-  while addresses.size < count and @game.phase() is :placing(_) {
-    invariant @game.floor().keeps_free_bytes((old @game).floor())
-
-    addresses.push("{first_fit.place(edit @game)}")
+  addresses = moves.fit(edit @game, count) catch reason {
+    return report.why_not_placed(@game, reason)
   }
 
-  "First fit chose {addresses.join(" ")}.\n{@move_on()}"
+  report.fitted(addresses) + @move_on()
 }
 
 fn Session.paint(edit self, first: Int, last: Int, byte: u8) -> Text {
@@ -99,16 +94,7 @@ fn Session.paint(edit self, first: Int, last: Int, byte: u8) -> Text {
     identical(self, old self)
   }
 
-  @game.paint(first, last, byte) catch reason {
-    message = match reason {
-      :off_the_floor => "the floor is bytes 0 to {@game.floor().bytes.size - 1}"
-      :backwards => "the first address is above the last"
-      :covered_by(crate) => "that would paint over the crate at {crate.at}"
-    }
-
-    return refusal(Refused { message })
-  }
-
+  @game.paint(first, last, byte) catch reason { return report.why_not_painted(@game, reason) }
   @peek()
 }
 
@@ -222,96 +208,3 @@ fn Session.plan(self) -> Text {
 }
 
 fn Session.draw(self, view: View) -> Text { picture.draw(@game.floor(), view, @palette) }
-
-// Places a crate at each address, or none of them.
-fn place_all(edit game: AnyGame, addresses: [Int]) fails Refused {
-  claim succeeds == is_legal(old game, addresses)
-  claim if succeeds { has_placed(game, old game, addresses) }
-  claim if fails { identical(game, old game) }
-
-  check_waiting(game, addresses.size)
-  var next = game
-  for done, at in addresses {
-    invariant is_legal(game, addresses[..done]) and has_placed(next, game, addresses[..done])
-    invariant every other: Int {
-      every length in 1..game.floor().bytes.size + 1 {
-        next.floor().has_room(other, length)
-          == (game.floor().has_room(other, length)
-            and is_apart(game, addresses[..done], other, length))
-      }
-    }
-
-    spec size = game.waiting_size(done)
-    prove if is_legal(game, addresses) {
-      next.floor().has_room(at, size) and 0 <= at < next.floor().bytes.size
-    }
-
-    spec earlier = next.floor()
-    crate = "a crate of {bytes(next.crate_size())} at {at}"
-    if next.phase() is :jammed { fail Refused { message: "no gap would be left for {crate}" } }
-    next.place(at) catch reason {
-      problem = match reason {
-        :off_the_floor =>
-          "would be off the floor, which is bytes 0 to {next.floor().bytes.size - 1}"
-        :overlaps(other) => "would overlap the one at {other.at}"
-      }
-
-      fail Refused { message: "{crate} {problem}" }
-    }
-
-    proof placing_adds_crates(next.floor(), earlier, at, size, 1)
-    prove every length in 1..game.floor().bytes.size + 1 {
-      every other: Int {
-        next.floor().has_room(other, length)
-          == (earlier.has_room(other, length) and (at + size <= other or other + length <= at))
-      }
-    } by {
-      placing_takes_room(next.floor(), earlier, at, size, length)
-    }
-  }
-
-  game = next
-}
-
-// A line can't run on into the next round, since the player hasn't seen that floor yet.
-fn check_waiting(game: AnyGame, count: Int) fails Refused {
-  if count > game.waiting() {
-    fail Refused {
-      message: "this round has only {game.waiting().with_noun("crate", "crates")} left",
-    }
-  }
-}
-
-fn refusal(refused: Refused) -> Text { "Refused: {refused.message}.\n" }
-
-// The claims are written in these terms.
-
-// Whether a crate is waiting for each address, and each has room on the floor and among the others.
-spec fn is_legal(game: AnyGame, addresses: [Int]) -> Bool {
-  addresses.size <= game.waiting() and every i in 0..addresses.size {
-    game.floor().has_room(addresses[i], game.waiting_size(i))
-      and is_apart(game, addresses[..i], addresses[i], game.waiting_size(i))
-  }
-}
-
-// Whether these bytes would be clear of the next crates, if they went to these addresses.
-spec fn is_apart(game: AnyGame, addresses: [Int], at: Int, size: Int) -> Bool {
-  every i in 0..addresses.size {
-    addresses[i] + game.waiting_size(i) <= at or at + size <= addresses[i]
-  }
-}
-
-// Whether this is the earlier game, with just one more crate at each address.
-spec fn has_placed(game: AnyGame, before: AnyGame, addresses: [Int]) -> Bool {
-  (crates, earlier) = (game.floor().crate_list(), before.floor().crate_list())
-  game.is_same_round(before)
-    and game.floor().arrivals == before.floor().arrivals + addresses.size
-    and game.waiting() == before.waiting() - addresses.size
-    and game.floor().keeps_free_bytes(before.floor())
-    and earlier.is_prefix_of(crates)
-    and crates.size == earlier.size + addresses.size
-    and every i in 0..addresses.size {
-      crates[earlier.size + i].at == addresses[i]
-        and crates[earlier.size + i].size() == before.waiting_size(i)
-    }
-}

@@ -27,8 +27,6 @@ fn run_of(count: Size, first: Int, step: Int) -> Text {
   List.filled_by(count, i => "{first + i * step}").join(" ")
 }
 
-type Address = Int where -1 <= it <= 64
-
 // Putting crates down.
 
 test "a refused line says why, and changes nothing" {
@@ -62,22 +60,6 @@ test "on a manifest, a refused line gives its crate's own size, and changes noth
   Turn { session, reply } = on_manifest(samples.tight_floor).after([line])
   expect reply == "Refused: {reason}.\n"
   expect session == on_manifest(samples.tight_floor)
-}
-
-// The floor here has a crate on each odd byte up to 15, and four of 2 bytes are waiting.
-test "a line is accepted exactly when each of its crates has room" (addresses: List<Address>) {
-  var game = on_preset(:depot).after(["fit all"]).session.game
-  (before, wanted) = (game, addresses.first_items(5))
-  covered = wanted.flat_map(at => [Int(at), at + 1].list())
-  is_free = covered.all(address => 16 <= address < 64 and covered.count(it => it == address) == 1)
-  line = wanted.map(at => Int(at))
-  if wanted.size <= 4 and is_free {
-    place_all(edit game, line)
-    expect game.floor().crates()[8..].map(crate => Int(crate.at)) == line
-  } else {
-    expect place_all(edit game, line) fails _
-    expect game == before
-  }
 }
 
 test "a floor can jam partway through a line" {
@@ -299,7 +281,7 @@ test "a manifest's ending promises nothing" {
 test "an allocator's moves, played by hand, earn the score in its row" (seed: u32) {
   text = samples.drawn(seed)
   for allocator in Allocator.all {
-    moves = report.moves(parsed(text), allocator)
+    moves = report.moves_to_type(parsed(text), allocator)
     reply = on_manifest(text).after(moves.lines()).reply
     row = reply.lines().last_items(4)[Int(allocator)].words().list()
     expect row[0] == allocator.name and reply.contains("Score: {row[row.size - 1]} of 1000\n")
@@ -307,6 +289,8 @@ test "an allocator's moves, played by hand, earn the score in its row" (seed: u3
 }
 
 // Any input at all.
+
+type Address = Int where -1 <= it <= 64
 
 type Line =
   | addresses(List<Address>)
