@@ -5,14 +5,15 @@ import printf
 import system
 import terminal
 import ./adversary_game { AdversaryGame }
+import ./adversary_wording
 import ./allocator { Allocator }
 import ./any_game { AnyGame }
 import ./first_fit
 import ./level { Level, Preset, Rounds, StockLimit }
 import ./manifest { Manifest }
 import ./manifest_game { ManifestGame }
+import ./manifest_wording
 import ./picture { Palette }
-import ./report
 import ./session { Session }
 
 // The Fragmented Warehouse: place crates in a byte heap, while an adversary wastes your space.
@@ -94,11 +95,10 @@ fn play(choice: Choice) {
 
 fn auto(choice: Choice, moves: Allocator?) -> Text {
   match (choice.read_manifest(), moves) {
-    (some(workload), some(allocator)) => report.moves_to_type(workload, allocator)
-    (some(workload), none) =>
-      "{report.manifest_heading(workload.value)}\n{report.comparison(workload)}"
+    (some(workload), some(allocator)) => manifest_wording.moves_to_type(workload, allocator)
+    (some(workload), none) => manifest_wording.report(workload)
     (none, some(_)) => fail cli.invalid("warehouse", "--moves needs --manifest")
-    (none, none) => report.first_fit_game(first_fit.play(choice.to_level(:harbor)))
+    (none, none) => adversary_wording.report(first_fit.play(choice.to_level(:harbor)))
   }
 }
 

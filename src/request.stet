@@ -13,43 +13,6 @@ pub type Request =
   | help
   | quit
 
-pub const adversary_help = """
-  Crates arrive in rounds of doubling size, and never move once they're down.
-  Between rounds the adversary drops every other one of its positions, keeping
-  the half that wastes more of your floor. Crates that cover a position stay,
-  and the rest ship out. Use as little floor as you can, counting from byte 0.
-
-    4        put the next crate down with its first byte at address 4
-    4 6 9    put several down (if one is refused, they all are)
-    fit      put the next crate in the lowest gap; also `fit 5` and `fit all`
-    scout    see what the adversary would do if the round ended now
-    peek     see the floor's real bytes, in hex
-    paint    set free bytes to a hex value: `paint 4 dd`, or `paint 4 9 dd`
-    look     draw the floor again
-    help     show this
-    quit     leave the game
-
-  """
-
-pub const manifest_help = """
-  Crates arrive and leave as the manifest says, and never move once they're
-  down. Each run of arrivals is a round. Use as little floor as you can,
-  counting from byte 0. Your score is 1000 times the peak stock, divided by the
-  floor that you needed, or 0 if a crate fits nowhere. Not every manifest allows
-  1000, so try to beat the four allocators, whose scores follow yours.
-
-    4        put the next crate down with its first byte at address 4
-    4 6 9    put several down (if one is refused, they all are)
-    fit      put the next crate in the lowest gap; also `fit 5` and `fit all`
-    scout    see which crates ship out after this round
-    peek     see the floor's real bytes, in hex
-    paint    set free bytes to a hex value: `paint 4 dd`, or `paint 4 9 dd`
-    look     draw the floor again
-    help     show this
-    quit     leave the game
-
-  """
-
 pub fn parse(line: Str) -> Request? {
   words = line.words().list()
   match words {

@@ -281,7 +281,7 @@ test "a manifest's ending promises nothing" {
 test "an allocator's moves, played by hand, earn the score in its row" (seed: u32) {
   text = samples.drawn(seed)
   for allocator in Allocator.all {
-    moves = report.moves_to_type(parsed(text), allocator)
+    moves = manifest_wording.moves_to_type(parsed(text), allocator)
     reply = on_manifest(text).after(moves.lines()).reply
     row = reply.lines().last_items(4)[Int(allocator)].words().list()
     expect row[0] == allocator.name and reply.contains("Score: {row[row.size - 1]} of 1000\n")
