@@ -49,17 +49,8 @@ pub fn Floor.place(edit self, at: Int, size: Size, count: Size = 1) fails PlaceR
   claim if fails { identical(self, old self) }
   claim if succeeds { @is_after_placing(old self, at, size, count) }
 
-  @check_room(at, count * size)
+  if @obstacle(at, count * size) is some(reason) { fail reason }
   @place_in_gap(at, size, count)
-}
-
-// Says why these bytes can't take a crate, if they can't. It looks at every row.
-pub fn Floor.check_room(self, at: Int, length: Size) fails PlaceRefusal {
-  require length > 0
-  claim succeeds == @has_room(at, length)
-
-  if at < 0 or at > @bytes.size - length { fail PlaceRefusal.off_the_floor }
-  if @next_crate(at) is some(other) and other.at < at + length { fail PlaceRefusal.overlaps(other) }
 }
 
 // This is `place`, for a caller that knows that there's room.
@@ -76,6 +67,23 @@ pub fn Floor.place_in_gap(edit self, at: Size, size: Size, count: Size = 1) {
   @needed = max(@needed, at + length)
   @arrivals += count
   prove crates_in(@rows) == crates_in(old @rows) + row.crate_list()
+}
+
+// The reason that `place` would give, for a caller that knows that there's no room.
+pub fn Floor.why_no_room(self, at: Int, length: Size) -> PlaceRefusal {
+  require length > 0
+  proved require not @has_room(at, length)
+
+  @obstacle(at, length) else panic("there's no room")
+}
+
+// What keeps these bytes from taking a crate, if anything does. It looks at every row.
+fn Floor.obstacle(self, at: Int, length: Size) -> PlaceRefusal? {
+  require length > 0
+  claim (result is none) == @has_room(at, length)
+
+  if at < 0 or at > @bytes.size - length { return :off_the_floor }
+  if @next_crate(at) is some(other) and other.at < at + length { :overlaps(other) } else { none }
 }
 
 // Sets the bytes from `first` to `last`, both included. They all have to be free, since a crate has
@@ -117,9 +125,7 @@ pub fn Floor.keep_only(edit self, stays: fn(Crate) -> Bool) {
   claim @bytes == old @bytes and @needed == old @needed and @arrivals == old @arrivals
   claim @stock <= old @stock
 
-  leaving = select(@rows, crate => not stays(crate))
-  if not cargo.are_intact(@bytes, leaving) { panic("a crate was damaged") }
-
+  @inspect(select(@rows, crate => not stays(crate)))
   staying = select(@rows, stays)
   prove every kept in staying { cargo.holds_cargo(@bytes, kept) and kept.end() <= @needed }
   @rows = staying
@@ -140,10 +146,14 @@ pub fn Floor.ship(edit self, index: Size) {
   claim @bytes == old @bytes and @needed == old @needed and @arrivals == old @arrivals
 
   row = @rows[index]
-  if not cargo.are_intact(@bytes, [row]) { panic("a crate was damaged") }
-
+  @inspect([row])
   @stock -= row.stock()
   _ = @rows.swap_remove(index)
+}
+
+// Stops the program if any byte of these crates has changed.
+fn Floor.inspect(self, leaving: [Row]) {
+  if not cargo.are_intact(@bytes, leaving) { panic("a crate was damaged") }
 }
 
 // The crates of these rows that are wanted.

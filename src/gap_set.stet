@@ -60,6 +60,8 @@ pub fn GapSet.smallest(self, size: Size) -> Gap? {
 
   match self {
     :listed(gaps) => {
+      // A gap that's too small ranks after any that fits, so it's only chosen if none does.
+      // Filtering them out first would make a new list for each crate.
       least = try gaps.min_by(gap => if gap.size() >= size { gap.size() } else { Int.max_value() })
       if least.size() >= size { least } else { none }
     }

@@ -77,7 +77,7 @@ pub fn ManifestGame.place(edit self, at: Int) fails PlaceRefusal uses nothing {
 
   // The floor may have very many rows, so it's only asked for the reason for a refusal.
   length = @crate_size()
-  if not @free.occupy(at, length) { @floor.check_room(at, length) }
+  if not @free.occupy(at, length) { fail @floor.why_no_room(at, length) }
 
   @floor.place_in_gap(at, length)
   proof placing_takes_room(@floor, old @floor, at, length, 1)
