@@ -1,7 +1,8 @@
 // The four built-in players of a manifest.
 import ./gap { Gap }
 import ./manifest { Manifest }
-import ./manifest_game { ManifestGame, room_is_in_gaps }
+import ./manifest_game { ManifestGame }
+import ./tracked_floor { room_is_in_gaps }
 
 pub type Allocator = first | best | worst | next
 
@@ -15,7 +16,7 @@ pub fn Allocator.play(self, manifest: Frozen<Manifest>) -> Run uses nothing {
   claim ManifestGame.place never failed
   claim before ManifestGame.place(game, at) {
     any gap: Gap {
-      game.free.has_gap(gap) and gap.at == at and @rule_names(gap, game)
+      game.free().has_gap(gap) and gap.at == at and @rule_names(gap, game)
     }
   }
 
@@ -27,7 +28,7 @@ pub fn Allocator.play(self, manifest: Frozen<Manifest>) -> Run uses nothing {
       game.end_round()
     } else {
       at = @choose(game).at
-      proof room_is_in_gaps(game.floor, game.free, game.crate_size())
+      proof room_is_in_gaps(game.tracked, game.crate_size())
       game.place(at) catch _ { panic("the gap has room") }
       addresses.push(at)
     }
@@ -39,11 +40,11 @@ pub fn Allocator.play(self, manifest: Frozen<Manifest>) -> Run uses nothing {
 // The gap for the next crate.
 fn Allocator.choose(self, game: ManifestGame) -> Gap {
   require game.phase is :placing(_)
-  claim game.free.has_gap(result) and @rule_names(result, game)
+  claim game.free().has_gap(result) and @rule_names(result, game)
 
   size = game.crate_size()
-  proof room_is_in_gaps(game.floor, game.free, size)
-  holes = game.free.holes
+  proof room_is_in_gaps(game.tracked, size)
+  holes = game.free().holes
   hole = match self {
     :first => holes.lowest(size)
     :best => holes.smallest(size)
@@ -51,18 +52,18 @@ fn Allocator.choose(self, game: ManifestGame) -> Gap {
     :next => holes.lowest(size, from: game.previous_end) else holes.lowest(size)
   }
 
-  hole else game.free.tail else panic("the game isn't jammed")
+  hole else game.free().tail else panic("the game isn't jammed")
 }
 
 // The claims are written in these terms.
 
 // Whether this gap fits, and no other that fits comes before it.
 spec fn Allocator.rule_names(self, gap: Gap, game: ManifestGame) -> Bool {
-  size = game.manifest.size_of(game.floor.arrivals)
+  size = game.manifest.size_of(game.floor().arrivals)
   gap.size() >= size and every other: Gap {
-    if game.free.has_gap(other) and other != gap and other.size() >= size {
-      other.end == game.floor.bytes.size
-        or (gap.end != game.floor.bytes.size and @prefers(gap, other, game.previous_end - 1))
+    if game.free().has_gap(other) and other != gap and other.size() >= size {
+      other.end == game.floor().bytes.size
+        or (gap.end != game.floor().bytes.size and @prefers(gap, other, game.previous_end - 1))
     }
   }
 }

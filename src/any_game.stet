@@ -9,7 +9,7 @@ pub type AnyGame = adversary(AdversaryGame) | manifest(ManifestGame)
 pub fn AnyGame.floor(self) -> read Floor {
   match self {
     :adversary(game) => game.floor
-    :manifest(game) => game.floor
+    :manifest(game) => game.floor()
   }
 }
 
@@ -105,7 +105,7 @@ pub fn AnyGame.end_round(edit self) {
 pub spec fn AnyGame.waiting_size(self, ahead: Int) -> Int {
   match self {
     :adversary(game) => game.crate_size()
-    :manifest(game) => game.manifest.size_of(game.floor.arrivals + ahead)
+    :manifest(game) => game.manifest.size_of(game.floor().arrivals + ahead)
   }
 }
 

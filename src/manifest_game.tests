@@ -10,9 +10,9 @@ fn after_first_round() -> ManifestGame {
 
 test "between rounds, just the crates that are named leave" {
   game = after_first_round()
-  crates = game.floor.crates().map(crate => "{crate.number} at {crate.at}")
+  crates = game.floor().crates().map(crate => "{crate.number} at {crate.at}")
   expect crates.sorted() == ["1 at 4", "3 at 8"]
-  expect game.floor.bytes[4] == cargo_byte(1, 0) and game.floor.bytes[8] == cargo_byte(3, 0)
+  expect game.floor().bytes[4] == cargo_byte(1, 0) and game.floor().bytes[8] == cargo_byte(3, 0)
   expect game.round == 2 and game.queue().map(crate => crate.name) == ["x7", "list"]
   expect game.phase == :placing(0) and game.score() is none
 }
@@ -30,7 +30,7 @@ test "the score is the peak stock over the floor needed, rounded down" {
   game.place(at)
   game.place(0)
   game.end_round()
-  expect game.score() == score and game.floor.stock == 0
+  expect game.score() == score and game.floor().stock == 0
 }
 
 test "a crate that fits nowhere jams the game" {

@@ -20,7 +20,7 @@ pub fn tell(game: ManifestGame, topic: Topic, palette: Palette) -> Text {
     :heading => heading(game.manifest.value)
     :help => wording.help(rules, scout: "see which crates ship out after this round")
     :progress => progress(game)
-    :plan => picture.draw(game.floor, :labeled_plan(game.manifest), palette)
+    :plan => picture.draw(game.floor(), :labeled_plan(game.manifest), palette)
     :scouting => "Shipping out after this round: {leaving(game)}.\n"
     :shipment => "Round {game.round} is over. Shipped out: {leaving(game)}.\n\n"
     :yardstick => "Peak stock: {bytes(game.manifest.peak)}"
@@ -56,7 +56,7 @@ fn heading(manifest: Manifest) -> Text {
 fn progress(game: ManifestGame) -> Text {
   crates = game.queue().map(crate => "{crate.name} ({crate.size})").join(", ")
   "Round {game.round} of {game.manifest.rounds.size}: {crates} to place. "
-    + "Stock {game.floor.stock}. Floor {game.floor.needed}, peak {game.manifest.peak}.\n"
+    + "Stock {game.floor().stock}. Floor {game.floor().needed}, peak {game.manifest.peak}.\n"
 }
 
 // The names of the crates that ship out after this round.
@@ -75,7 +75,7 @@ fn comparison(manifest: Frozen<Manifest>) -> Text uses nothing {
     needed = if game.phase is :jammed {
       "jammed at line {game.queue()[0].line}"
     } else {
-      game.floor.needed.with_commas()
+      game.floor().needed.with_commas()
     }
 
     rows.push([allocator.name, needed, "{score}"])

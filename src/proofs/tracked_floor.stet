@@ -1,13 +1,14 @@
 // Why the free list stays in step with the floor, and just the right crates leave.
-part of manifest_game
+part of tracked_floor
 
-pub proof fn room_is_in_gaps(floor: Floor, free: FreeList, size: Int) {
-  require lists_gaps(free, floor), size > 0
+pub proof fn room_is_in_gaps(tracked: TrackedFloor, size: Int) {
+  require size > 0
   claim every at: Int {
-    floor.has_room(at, size)
-      == any gap: Gap { free.has_gap(gap) and gap.at <= at and at + size <= gap.end }
+    tracked.floor.has_room(at, size) == any gap: Gap {
+      tracked.free.has_gap(gap) and gap.at <= at and at + size <= gap.end
+    }
   } by {
-    run_is_in_one_gap(free, at, at + size)
+    run_is_in_one_gap(tracked.free, at, at + size)
   }
 }
 
