@@ -3,7 +3,7 @@ fn crates_at(addresses: [Size], size: Size) -> List<Crate> {
 }
 
 fn rows_at(addresses: [Size], size: Size) -> List<Row> {
-  crates_at(addresses, size).map(crate => Row.of(crate))
+  crates_at(addresses, size).map(crate => Row { first: crate, count: 1, step: 1 })
 }
 
 test "a crate is pinned by a position under any of its bytes" {

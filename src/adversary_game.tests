@@ -1,10 +1,7 @@
 import random
 import ./level { Preset }
 
-// Generated calls try the game's tested claims through `play`, and a huge floor makes them slow.
-type SmallLevel = Level where it.stock_limit <= 64
-
-fn play(level: SmallLevel, moves: [Int]) -> AdversaryGame {
+fn play(level: Level, moves: [Int]) -> AdversaryGame {
   var game = AdversaryGame.new(level)
   for at in moves {
     game.place(at)

@@ -44,15 +44,15 @@ fn Allocator.choose(self, game: ManifestGame) -> Gap {
 
   size = game.crate_size()
   proof room_is_in_gaps(game.tracked, size)
-  holes = game.free().holes
-  hole = match self {
-    :first => holes.lowest(size)
-    :best => holes.smallest(size)
-    :worst => holes.largest(size)
-    :next => holes.lowest(size, from: game.previous_end) else holes.lowest(size)
+  gaps = game.free().inner_gaps
+  inner_gap = match self {
+    :first => gaps.lowest(size)
+    :best => gaps.smallest(size)
+    :worst => gaps.largest(size)
+    :next => gaps.lowest(size, from: game.previous_end) else gaps.lowest(size)
   }
 
-  hole else game.free().tail else panic("the game isn't jammed")
+  inner_gap else game.free().tail else panic("the game isn't jammed")
 }
 
 // The claims are written in these terms.

@@ -115,7 +115,7 @@ fn tiles_that_pass(row: Row, at: Size, size: Size, other_byte: fn(Size, Size) ->
   passed
 }
 
-// When a salt was one byte, about eight of these passed, however many bytes were overwritten.
+// Tiles differ only by their salts, so these bytes are the likeliest to pass for the right ones.
 test "the inspection notices bytes that came from the same place in another tile" {
   (at, size) = each((0, 256), (101, 8), (250, 3))
   long = new_row(number: 300, at: 0, size: 256, count: 1)

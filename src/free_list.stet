@@ -6,13 +6,13 @@ import ./gap_set { GapSet }
 
 pub type FreeList {
   pub readonly floor_size: Size,
-  pub readonly tail: Gap?,     // the gap at the floor's end, which the allocators take last
-  pub readonly holes: GapSet,  // all the others
+  pub readonly tail: Gap?,          // the gap at the floor's end, which the allocators take last
+  pub readonly inner_gaps: GapSet,  // all the others
 }
-  claim @holes.is_valid()
+  claim @inner_gaps.is_valid()
   claim if @tail is some(gap) { gap.end == @floor_size }
   claim every gap: Gap {
-    if @holes.has(gap) { gap.end < @floor_size }
+    if @inner_gaps.has(gap) { gap.end < @floor_size }
   }
 
   // No two gaps touch, or they'd be one.
@@ -25,9 +25,9 @@ pub type FreeList {
 pub fn FreeList.new(floor_size: Size) -> FreeList {
   require floor_size > 0
   claim result.floor_size == floor_size
-  claim every address: Int { result.has(address) == (0 <= address < floor_size) }
+  claim every address: Int { result.is_free(address) == (0 <= address < floor_size) }
 
-  FreeList { floor_size, tail: Gap { at: 0, end: floor_size }, holes: GapSet.new() }
+  FreeList { floor_size, tail: Gap { at: 0, end: floor_size }, inner_gaps: GapSet.new() }
 }
 
 // The lowest gap that suits this size and address.
@@ -39,19 +39,19 @@ pub fn FreeList.lowest(self, size: Size, from: Int = 0) -> Gap? {
     }
   }
 
-  if @holes.lowest(size, from) is some(gap) { return gap }
+  if @inner_gaps.lowest(size, from) is some(gap) { return gap }
   if @tail is some(gap) and gap.suits(size, from) { gap } else { none }
 }
 
 // Takes this many bytes out of the gap that they're in, or returns false if they aren't all free.
 pub fn FreeList.occupy(edit self, at: Int, size: Size) -> Bool {
   require size > 0
-  claim result == every address in at..at + size { (old self).has(address) }
+  claim result == every address in at..at + size { (old self).is_free(address) }
   claim result or identical(self, old self)
   claim @floor_size == old @floor_size
   claim if result {
     every address: Int {
-      @has(address) == ((old self).has(address) and not (at <= address < at + size))
+      @is_free(address) == ((old self).is_free(address) and not (at <= address < at + size))
     }
   }
 
@@ -64,17 +64,17 @@ pub fn FreeList.occupy(edit self, at: Int, size: Size) -> Bool {
 
 // Frees the bytes `at..end`, and joins them to any gap on either side.
 pub fn FreeList.release(edit self, at: Size, end: Size) {
-  proved require at < end <= @floor_size and every address in at..end { not @has(address) }
+  proved require at < end <= @floor_size and every address in at..end { not @is_free(address) }
   claim @floor_size == old @floor_size
   claim every address: Int {
-    @has(address) == ((old self).has(address) or at <= address < end)
+    @is_free(address) == ((old self).is_free(address) or at <= address < end)
   }
 
   // No gap overlaps these bytes, so at most one touches them on each side.
   prove every gap: Gap {
     if @has_gap(gap) { gap.end <= at or end <= gap.at }
   } by {
-    prove @has(max(at, gap.at)) or gap.end <= at
+    prove @is_free(max(at, gap.at)) or gap.end <= at
   }
 
   var start = at, next = @lowest(1, from: at - 1)
@@ -101,7 +101,7 @@ fn FreeList.insert(edit self, gap: Gap) {
     @has_gap(other) == ((old self).has_gap(other) or other == gap)
   }
 
-  if gap.end == @floor_size { @tail = gap } else { @holes.insert(gap) }
+  if gap.end == @floor_size { @tail = gap } else { @inner_gaps.insert(gap) }
 }
 
 fn FreeList.remove(edit self, gap: Gap) {
@@ -111,7 +111,7 @@ fn FreeList.remove(edit self, gap: Gap) {
     @has_gap(other) == ((old self).has_gap(other) and other != gap)
   }
 
-  if gap.end == @floor_size { @tail = none } else { @holes.remove(gap) }
+  if gap.end == @floor_size { @tail = none } else { @inner_gaps.remove(gap) }
 }
 
 fn FreeList.move_start(edit self, gap: Gap, at: Size) {
@@ -126,13 +126,13 @@ fn FreeList.move_start(edit self, gap: Gap, at: Size) {
   }
 
   resized = Gap { at, end: gap.end }
-  if gap.end == @floor_size { @tail = resized } else { @holes.resize(gap, resized) }
+  if gap.end == @floor_size { @tail = resized } else { @inner_gaps.resize(gap, resized) }
 }
 
 // The claims are written in these terms.
 
-pub spec fn FreeList.has_gap(self, gap: Gap) -> Bool { @tail == gap or @holes.has(gap) }
+pub spec fn FreeList.has_gap(self, gap: Gap) -> Bool { @tail == gap or @inner_gaps.has(gap) }
 
-pub spec fn FreeList.has(self, address: Int) -> Bool {
+pub spec fn FreeList.is_free(self, address: Int) -> Bool {
   any gap: Gap { @has_gap(gap) and gap.at <= address < gap.end }
 }

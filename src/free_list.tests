@@ -1,6 +1,6 @@
 fn spans(free: FreeList) -> List<(Int, Int)> {
-  :listed(holes) = free.holes else panic("a small floor has few gaps")
-  var gaps = copy holes
+  :listed(inner_gaps) = free.inner_gaps else panic("a small floor has few gaps")
+  var gaps = copy inner_gaps
   if free.tail is some(gap) { gaps.push(gap) }
   gaps.map(gap => (Int(gap.at), Int(gap.end)))
 }

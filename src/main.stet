@@ -61,7 +61,7 @@ fn output_palette() -> Palette {
 }
 
 fn check_fits_on_screen(floor_size: Size) fails cli.Error {
-  if floor_size > picture.largest_floor {
+  if floor_size > picture.bytes_per_screen {
     fail cli.invalid("warehouse", "that floor doesn't fit on a screen, so only `auto` can play it")
   }
 }

@@ -85,12 +85,12 @@ fn Draft.add(edit self, words: [[u8]], line: Size) fails Problem {
   match words {
     ["floor", size] => {
       if @floor_size is not none { fail Problem.second_floor }
-      @floor_size = parse_size(size) else fail Problem.bad_floor_size
+      @floor_size = parse_floor_size(size) else fail Problem.bad_floor_size
     }
     ["in", name, size] => {
       limit = @floor_size else fail Problem.floor_not_first
       crate_name = parse_name(name)
-      crate_size = parse_size(size) else fail Problem.bad_crate_size
+      crate_size = parse_crate_size(size) else fail Problem.bad_crate_size
       @arrive(Arrival { name: crate_name, size: crate_size, line }, limit)
     }
     ["out", name] => {
@@ -123,7 +123,9 @@ fn Draft.leave(edit self, name: Str) fails Problem {
   @rounds[@rounds.size - 1].leaving.push(number)
 }
 
-fn parse_size(word: [u8]) -> FloorSize? { FloorSize.of(try word.parse_digits(10)) }
+fn parse_floor_size(word: [u8]) -> FloorSize? { FloorSize.of(try word.parse_digits(10)) }
+
+fn parse_crate_size(word: [u8]) -> CrateSize? { CrateSize.of(try word.parse_digits(10)) }
 
 fn parse_name(word: [u8]) -> Text fails Problem {
   if word.size > longest_name or not word.all(byte => byte.is_letter() or byte.is_digit()) {

@@ -7,7 +7,7 @@ import ./manifest { Manifest }
 const bytes_per_row = 16
 
 // Sixteen rows leave room on a 24-line terminal for a heading and a prompt.
-pub const largest_floor = 16 * bytes_per_row
+pub const bytes_per_screen = 16 * bytes_per_row
 
 pub type Palette = plain | colored
 
@@ -25,7 +25,7 @@ const red = "31"
 data Cell { text: Text, style: Text }
 
 pub fn draw(floor: Floor, view: View, palette: Palette) -> Text {
-  require floor.bytes.size <= largest_floor
+  require floor.bytes.size <= bytes_per_screen
 
   // Only the plan has anything to show on rows that have never been used, after the first.
   shown = match view {
@@ -44,7 +44,7 @@ pub fn draw(floor: Floor, view: View, palette: Palette) -> Text {
         none => free_cell(address, byte, view)
       }
 
-      row.add(palette.paint(cell))
+      row.add(palette.render(cell))
     }
 
     picture.add("{row}|\n")
@@ -97,7 +97,7 @@ fn framed(crate: Crate, address: Size, frame: Str, middle: Str) -> Text {
   "{Char(left)}{middle}{Char(right)}"
 }
 
-fn Palette.paint(self, cell: Cell) -> Text {
+fn Palette.render(self, cell: Cell) -> Text {
   match self {
     :plain => cell.text
     :colored => "\u{1b}[{cell.style}m{cell.text}\u{1b}[0m"

@@ -13,8 +13,6 @@ pub data Row { first: Crate, count: Size, step: Size }
     and first.at + count * (step * (first.end - first.at)) <= 1 << 48
     and first.number + (count - 1) * step <= 1 << 48
 
-pub fn Row.of(crate: Crate) -> Row { Row { first: crate, count: 1, step: 1 } }
-
 // The distance from the start of one crate to the start of the next.
 pub fn Row.stride(self) -> Size { @step * @first.size() }
 

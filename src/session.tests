@@ -244,7 +244,7 @@ test "a finished game ends with praise or a hint" {
 // Spoiler: one byte that's given up in the first round breaks the adversary's tie.
 test "every game that fits on a screen can be won with a perfect score" {
   for rounds in 1..=5 {
-    for limit in 1 << rounds..=picture.largest_floor / rounds by 1 << rounds {
+    for limit in 1 << rounds..=picture.bytes_per_screen / rounds by 1 << rounds {
       var session = on_level(Level { stock_limit: limit, rounds })
       _ = session.respond("fit {limit - 1}")
       _ = session.respond(if rounds > 1 { "{limit}" } else { "fit" })

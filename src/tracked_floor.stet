@@ -83,7 +83,7 @@ pub proof fn gaps_are_whole_runs(tracked: TrackedFloor, gap: Gap) {
 // Whether the free list has just the bytes that no crate covers.
 spec fn lists_gaps(free: FreeList, floor: Floor) -> Bool {
   free.floor_size == floor.bytes.size
-    and every address: Int { free.has(address) == floor.has_room(address, 1) }
+    and every address: Int { free.is_free(address) == floor.has_room(address, 1) }
 }
 
 // Whether each row is one crate, which has arrived.

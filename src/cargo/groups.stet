@@ -129,7 +129,7 @@ inline fn is_group_intact(
   )
 }
 
-// The same, leaving out the bytes where the mask is 0.
+// Whether the bytes that were found are the salted cargo, apart from those where the mask is 0.
 inline fn matches_under(mask: [u8], found: [u8], cargo: [u8], lanes: [u8], salt: Salt) -> Bool {
   require found.size == cargo.size, found.size == lanes.size, found.size == mask.size
   proved require every i in 0..mask.size { mask[i] == 0 or mask[i] == 0xff }
