@@ -30,7 +30,7 @@ pub fn ManifestGame.new(take manifest: Frozen<Manifest>) -> ManifestGame uses no
 
   tracked = TrackedFloor.new(manifest.floor_size)
   waiting = manifest.rounds[0].end
-  phase = phase_of(tracked, manifest.arrivals[..waiting])
+  phase = phase_of(tracked, manifest, waiting)
   ManifestGame { manifest, tracked, round: 1, waiting, previous_end: 0, phase }
 }
 
@@ -69,7 +69,7 @@ pub fn ManifestGame.place(edit self, at: Int) fails PlaceRefusal uses nothing {
   @tracked.place(at, length)
   @previous_end = at + length
   @waiting -= 1
-  @phase = phase_of(@tracked, @manifest.arrivals[@floor().arrivals..@floor().arrivals + @waiting])
+  @phase = phase_of(@tracked, @manifest, @waiting)
 }
 
 pub fn ManifestGame.paint(edit self, first: Int, last: Int, byte: u8) fails PaintRefusal
@@ -101,7 +101,7 @@ pub fn ManifestGame.end_round(edit self) uses nothing {
   @round += 1
   next = @manifest.rounds[@round - 1]
   @waiting = next.end - next.first
-  @phase = phase_of(@tracked, @manifest.arrivals[next.first..next.end])
+  @phase = phase_of(@tracked, @manifest, @waiting)
 }
 
 // A game that hasn't ended has no score yet.
@@ -120,13 +120,14 @@ pub fn ManifestGame.score(self) -> Int? uses nothing {
   }
 }
 
-fn phase_of(tracked: TrackedFloor, queue: [Arrival]) -> Phase {
-  claim describes(result, tracked.floor, queue.size, queue.first()?.size else 1)
+fn phase_of(tracked: TrackedFloor, manifest: Frozen<Manifest>, waiting: Size) -> Phase {
+  claim describes(result, tracked.floor, waiting, manifest.size_of(tracked.floor.arrivals))
   claim result is not :finished
 
-  next = queue.first() else return :round_over
-  proof room_is_in_gaps(tracked, next.size)
-  gap = tracked.free.lowest(next.size) else return :jammed
+  if waiting == 0 { return :round_over }
+  size = manifest.arrivals[tracked.floor.arrivals].size
+  proof room_is_in_gaps(tracked, size)
+  gap = tracked.free.lowest(size) else return :jammed
   :placing(gap.at)
 }
 

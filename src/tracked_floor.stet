@@ -60,6 +60,8 @@ pub fn TrackedFloor.ship_all(edit self) {
 }
 
 fn TrackedFloor.ship_one(edit self, number: Size) {
+  claim is_permutation(@floor.rows, (old @floor.rows).filter(row => row.first.number != number))
+
   index = @row_indexes.swap_remove(number) else panic("the crate is on the floor")
   crate = @floor.rows[index].first
   @floor.ship(index)
