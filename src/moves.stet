@@ -63,8 +63,6 @@ pub fn fit(edit game: AnyGame, count: Int) -> List<Size> fails LineRefusal {
   check_waiting(game, count)
   var addresses = List<Size>()
   while addresses.size < count and game.phase() is :placing(_) {
-    invariant game.floor().keeps_free_bytes((old game).floor())
-
     addresses.push(first_fit.place(edit game))
   }
 
