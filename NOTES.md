@@ -20,7 +20,6 @@
     compared in seconds, whatever order they leave in and however many gaps they leave.
 
 ## Other rules
-- The floor that you needed runs from byte 0 to the end of the furthest crate that you ever placed.
 - A line of moves can't run on into the next round. There's no undo, since crates never move.
 - `paint` checks the floor's ends first, then the addresses' order, and then the crates. It names the
   lowest crate in the way by its first address: "Refused: that would paint over the crate at 4." A
@@ -36,12 +35,9 @@
 - The floor is in color only on a terminal, and not if NO_COLOR is set to some text.
 
 ### Against the adversary
-- The bound is Robson's exact one: M + kM/2 - n + 1 bytes, for a stock limit M, k doublings and a
-  largest crate of n bytes. So that nobody can beat it, M has to be a multiple of 2n.
-- The score is rounded down, so only meeting the bound earns 1000.
+- So that nobody can beat the bound, the stock limit has to be a multiple of twice the largest crate.
 - The floor has M bytes for each round.
-- The adversary sends as many crates as its limit allows, which in some rounds is none.
-- When its two choices of positions waste the same, it takes the shifted ones.
+- A round has no crates if the stock limit leaves no room for one.
 - `auto` takes a stock limit of up to 2^24 bytes, and up to 24 rounds.
 
 ### On a manifest

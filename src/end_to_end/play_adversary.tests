@@ -2,6 +2,43 @@
 import server/scenarios { run_command }
 import ../main { expect_run, with_tool }
 
+test "the README's first game runs as shown" with scenarios {
+  transcript = """
+    THE FRAGMENTED WAREHOUSE
+    Stock limit 8 bytes, 3 rounds, crates of up to 4 bytes.
+    Type an address to put a crate down, or `help` for the rules.
+
+    Round 1 of 3: 8 crates of 1 byte to place. Stock 0/8. Floor 0, bound 13.
+       0 |  0   1   2   3   4   5   6   7   8   9  10  11  12  13  14  15 |
+      16 | 16  17  18  19  20  21  22  23 |
+    > 0 1 2 3 4 5 6 7
+    Round 1 is over. The adversary picks 1, 3, 5... (*), keeps 4 and ships 4.
+       0 |(--)[=*](--)[=*](--)[=*](--)[=*]  .   *   .   *   .   *   .   * |
+
+    Round 2 of 3: 2 crates of 2 bytes to place. Stock 4/8. Floor 8, bound 13.
+       0 |  0 [==]  2 [==]  4 [==]  6 [==]  8   9  10  11  12  13  14  15 |
+      16 | 16  17  18  19  20  21  22  23 |
+    > 8 10
+    Round 2 is over. The adversary picks 3, 7, 11... (*), keeps 3 and ships 3.
+       0 |  . (--)  . [=*]  . (--)  . [=*](------)[=====*]  .   .   .   * |
+
+    Round 3 of 3: 1 crate of 4 bytes to place. Stock 4/8. Floor 12, bound 13.
+       0 |  0   1   2 [==]  4   5   6 [==]  8   9 [======] 12  13  14  15 |
+      16 | 16  17  18  19  20  21  22  23 |
+    > 12
+    The last round is over, and everything ships out.
+       0 |  0   1   2 [==]  4   5   6 [==]  8   9 [======][==============]|
+      16 | 16  17  18  19  20  21  22  23 |
+
+    All 11 crates left with their bytes intact.
+    Floor needed: 16 bytes. Robson's bound: 13 bytes.
+    Score: 812 of 1000
+    The bound can be met. Try again, and `scout` to see how the adversary decides.
+
+    """
+  with_tool(() => expect_run("play", transcript))
+}
+
 test "a game is played from standard input, and mistakes cost nothing" with scenarios {
   with_tool(() => {
     result = run_command("play", input: "fit 7\n6\nnonsense\n8\n9\n9\n")
