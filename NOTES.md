@@ -36,7 +36,7 @@
 
 ### Against the adversary
 - So that nobody can beat the bound, the stock limit has to be a multiple of twice the largest crate.
-- The floor has M bytes for each round.
+- The floor's size is the stock limit times the number of rounds.
 - A round has no crates if the stock limit leaves no room for one.
 - `auto` takes a stock limit of up to 2^24 bytes, and up to 24 rounds.
 
@@ -50,7 +50,6 @@
 - `--manifest` with a level, `--stock` or `--rounds` is a wrong command line. So is `--moves` with an
   unknown name, or anywhere but `auto --manifest`.
 - `next` starts as if its previous crate had ended just before byte 0.
-- The allocators' table follows any score, but not `quit`.
-- In that table, only the floor needed has commas.
+- The allocators' table follows any score, but not `quit`. In it, only the floor needed has commas.
 - A game of one crate ends with "The crate left with its bytes intact."
 - In color, the free addresses from the peak stock on are red.

@@ -13,7 +13,7 @@ gaps that are just too small for the next round.
 **The floor that you needed** runs from byte 0 to the end of the furthest crate that you ever placed.
 Your aim is to keep it short.
 
-**Robson's bound** is the least floor that anyone can get by with against this adversary. It's
+**Robson's bound** says how much floor this adversary makes anyone need, at the least. It's
 M + kM/2 - n + 1 bytes, where M is the stock limit, k is the number of times that the crates double,
 and n is the size of the largest crate.
 
